@@ -54,7 +54,12 @@ pub fn first_capacity(length: Length) -> Size {
   if length <= max_short_length { 6 } else { 2 }
 }
 
+// Whether the bytes are meant as a reply, even a malformed one.
+pub fn is_reply(data: Data) -> Bool { data is [0x30..=0x3F, ..] }
+
 pub fn decode(data: Data) -> Frame {
+  claim if succeeds { (result is :reply(_)) == is_reply(data) }
+
   // A single frame's payload is the bytes that it announces, and none of those after them.
   claim if succeeds and result is :single(payload) { payload == data[1..1 + Int(data[0])] }
   claim if succeeds and result is :first(length, bytes) {

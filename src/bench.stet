@@ -1,0 +1,53 @@
+// Sorts the frames of a log into channels, one for each direction of each pair on each bus.
+
+import ./address { Pair, Pairing }
+import ./candump { BusName, Entry }
+import ./channel { Channel }
+import ./finding { Finding, Stamp }
+import ./frame { Micros }
+
+pub data Route { bus: BusName, pair: Pair }
+
+// What one frame showed, or the end of the log if `at` is none.
+pub data Observation { at: Stamp?, route: Route, findings: List<Finding> }
+
+// A frame of a checked pair that makes the log impossible to judge.
+pub table Unusable | message: LogLine {
+  can_fd           | "CAN FD frames aren't supported"
+  out_of_order     | "the time is before that of an earlier frame of the same pair"
+}
+
+type Track { channel: Channel, latest: Micros }
+
+pub type Bench { pairing: Pairing, tracks: Map<Route, Track> = Map() }
+
+pub fn Bench.new(pairing: Pairing) -> Bench { Bench { pairing } }
+
+// A reply travels the opposite way to the message that it's about.
+fn route_of(pairing: Pairing, entry: Entry) -> Route? {
+  pair = Pair { sender: entry.id, receiver: try pairing.partner(entry.id) }
+  is_reply = entry.content is :classic(data) and frame.is_reply(data)
+  Route { bus: entry.bus, pair: if is_reply { pair.reversed() } else { pair } }
+}
+
+// Returns none if the frame belongs to no pair.
+pub fn Bench.observe(edit self, line: Size, entry: Entry) -> Observation? {
+  route = try route_of(@pairing, entry)
+  at = Stamp { line, time: entry.time }
+  edit track = @tracks.get_or_insert(route, Track { channel: :idle, latest: entry.time })
+  findings = track.observe(at, entry.content)
+  Observation { at, route, findings }
+}
+
+fn Track.observe(edit self, at: Stamp, content: candump.Content) -> List<Finding> {
+  :classic(data) = content else fail Unusable.can_fd
+  if at.time < @latest { fail Unusable.out_of_order }
+  @latest = at.time
+
+  decoded = frame.decode(data) catch defect { return @channel.observe_defect(defect) }
+  @channel.observe(at, decoded)
+}
+
+pub fn Bench.finish(self) -> List<Observation> {
+  @tracks.map((route, track) => Observation { at: none, route, findings: track.channel.finish() })
+}
