@@ -1,0 +1,89 @@
+// These tests run the real main on a simulated machine.
+import server/scenarios { CommandResult, run_command, write_file }
+
+fn with_tool(scene: fn()) { scenarios.run(main, autostart: false, scene) }
+
+fn refusal(message: Str) -> CommandResult {
+  CommandResult { exit_code: 2, stderr: "brakebench: {message}\n" }
+}
+
+const clean_log = """
+  # Reads a part number.
+  (0.000) can0 7E0#0322F187CCCCCCCC
+  (0.001) can0 123#FFFF
+  (0.010) can0 7E8#100A62F187414243
+  (0.011) can0 7E0#300000CCCCCCCCCC
+  (0.012) can0 7E8#2144454647AAAAAA
+  """
+
+test "check prints the messages of a file or of standard input" with scenarios {
+  stdout = """
+    line 2 (0.000000) can0 7E0:7E8 delivered 3 bytes from line 2: 22F187
+    line 6 (0.012000) can0 7E8:7E0 delivered 10 bytes from line 4: 62F18741424344454647
+    messages: 2 delivered, 0 not delivered
+    faults: 0 by senders, 0 by receivers
+    frames: 4 checked, 1 of other identifiers
+
+    """
+
+  with_tool(() => {
+    write_file("bench.log", clean_log)
+    expect run_command("check bench.log") == CommandResult { stdout }
+    expect run_command("check", input: clean_log) == CommandResult { stdout }
+    expect run_command("check -", input: clean_log.replace("\n", "\r\n"))
+      == CommandResult { stdout }
+  })
+}
+
+test "check names the side at fault, and exits with 1" with scenarios {
+  log = """
+    (0.000) can0 760#1014010203040506
+    (0.001) can0 768#30
+    (0.002) can0 768#300000
+    (0.003) can0 760#220E0F1011121314
+    """
+
+  stdout = """
+    line 2 (0.001000) can0 760:768 FAULT by receiver 768: sent a reply of fewer than 3 bytes
+    line 4 (0.003000) can0 760:768 FAULT by sender 760: sent piece 2 when piece 1 was due
+    line 4 (0.003000) can0 760:768 abandoned the message from line 1 after 6 of 20 bytes
+    messages: 0 delivered, 1 not delivered
+    faults: 1 by senders, 1 by receivers
+    frames: 4 checked, 0 of other identifiers
+
+    """
+
+  with_tool(() => {
+    expect run_command("check --pair 768:760", input: log) == CommandResult { exit_code: 1, stdout }
+  })
+}
+
+test "a log that ends in the middle of a message exits with 3" with scenarios {
+  stdout = """
+    end of log can0 7E0:7E8 cut off the message from line 1 after 2 of 4294967295 bytes
+    messages: 0 delivered, 1 not delivered
+    faults: 0 by senders, 0 by receivers
+    frames: 1 checked, 0 of other identifiers
+
+    """
+
+  with_tool(() => {
+    expect run_command("check", input: "(0.0) can0 7E0#1000FFFFFFFF0102")
+      == CommandResult { exit_code: 3, stdout }
+  })
+}
+
+test "a log that can't be checked never passes" with scenarios {
+  nothing = refusal("no frame in the log belongs to a pair; name the pairs with --pair")
+  with_tool(() => {
+    expect run_command("check") == nothing
+    expect run_command("check -p 760:768", input: clean_log) == nothing
+    expect run_command("check absent.log") == refusal("\"absent.log\": no such file or folder")
+    expect run_command("check", input: "\n(0.0) can0 7E0#0")
+      == refusal("line 2: the data must be 0 to 8 bytes in hex")
+    expect run_command("check", input: "(0.0) can0 7E0##0013E")
+      == refusal("line 1: CAN FD frames aren't supported")
+    expect run_command("check -p 760:768 -p 760:769") == refusal("760 is in more than one pair")
+    expect run_command("check -p 760:760").exit_code == 2
+  })
+}

@@ -1,0 +1,104 @@
+// Puts findings into words, and adds them up to a verdict.
+
+import ./bench { Observation }
+import ./candump { format_bytes, format_time }
+import ./finding { Fault, Finding, Progress, blame }
+import ./address { Pair }
+
+// One line for each finding.
+pub fn describe(observation: Observation) -> Text {
+  var lines = ""
+  for found in observation.findings {
+    place = if observation.at is some(at) {
+      "line {at.line} ({format_time(at.time)})"
+    } else {
+      "end of log"
+    }
+
+    route = observation.route
+    lines.add("{place} {route.bus} {route.pair} {describe_finding(found, route.pair)}\n")
+  }
+
+  lines
+}
+
+fn describe_finding(found: Finding, pair: Pair) -> Text {
+  match found {
+    :delivered(first_line, payload) => {
+      size = payload.size.with_noun("byte", "bytes")
+      "delivered {size} from line {first_line}: {format_bytes(payload)}"
+    }
+    :fault(fault) => {
+      side = blame(fault)
+      id = match side {
+        :sender => pair.sender
+        :receiver => pair.receiver
+      }
+
+      "FAULT by {side.name} {id}: {describe_fault(fault)}"
+    }
+    :abandoned(progress) => "abandoned {describe_progress(progress)}"
+    :cut_off(progress) => "cut off {describe_progress(progress)}"
+  }
+}
+
+fn describe_progress(progress: Progress) -> Text {
+  "the message from line {progress.first_line} after {progress.received} of {progress.length} bytes"
+}
+
+fn describe_fault(fault: Fault) -> Text {
+  match fault {
+    :malformed(defect) => "sent {defect.description}"
+    :misfit(:wrong_number(expected, found)) => "sent piece {found} when piece {expected} was due"
+    :misfit(:short(needed)) => "sent a piece without the {needed.with_noun("byte", "bytes")} due"
+    :interrupted => "began a new message before finishing the last"
+    :stray_piece => "sent a piece with no message under way"
+  }
+}
+
+pub table Verdict | exit_code: u8 {
+  clean           | 0
+  faulty          | 1
+  incomplete      | 3  // Nobody is at fault, but a message wasn't delivered.
+}
+
+pub type Tally {
+  pub readonly checked_frames: Size = 0,
+  other_frames: Size = 0,
+  delivered: Size = 0,
+  undelivered: Size = 0,
+  sender_faults: Size = 0,
+  receiver_faults: Size = 0,
+}
+
+pub fn Tally.new() -> Tally { Tally {} }
+
+pub fn Tally.add_other_frame(edit self) { @other_frames += 1 }
+
+pub fn Tally.add(edit self, observation: Observation) {
+  if observation.at is not none { @checked_frames += 1 }
+  for found in observation.findings {
+    match found {
+      :delivered(_, _) => @delivered += 1
+      :abandoned(_) | :cut_off(_) => @undelivered += 1
+      :fault(fault) => match blame(fault) {
+        :sender => @sender_faults += 1
+        :receiver => @receiver_faults += 1
+      }
+    }
+  }
+}
+
+pub fn Tally.verdict(self) -> Verdict {
+  if @sender_faults > 0 or @receiver_faults > 0 { return :faulty }
+  if @undelivered > 0 { :incomplete } else { :clean }
+}
+
+pub fn Tally.summary(self) -> Text {
+  """
+    messages: {@delivered} delivered, {@undelivered} not delivered
+    faults: {@sender_faults} by senders, {@receiver_faults} by receivers
+    frames: {@checked_frames} checked, {@other_frames} of other identifiers
+
+    """
+}
