@@ -44,3 +44,10 @@ pub fn Assembly.add(edit self, number: PieceNumber, bytes: Chunk) {
   @payload.extend(bytes[..needed])
   @pieces += 1
 }
+
+pub fn Assembly.into_payload(take self) -> List<u8> {
+  require @is_complete()
+
+  Assembly { payload, .. } = take self
+  payload
+}

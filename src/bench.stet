@@ -1,8 +1,8 @@
 // Sorts the frames of a log into channels, one for each direction of each pair on each bus.
 
 import ./address { Pair, Pairing }
-import ./candump { BusName, Entry }
-import ./channel { Channel }
+import ./candump { BusName, Content, Entry }
+import ./channel { Channel, Limits }
 import ./finding { Finding, Stamp }
 import ./frame { Micros }
 
@@ -19,9 +19,9 @@ pub table Unusable | message: LogLine {
 
 type Track { channel: Channel, latest: Micros }
 
-pub type Bench { pairing: Pairing, tracks: Map<Route, Track> = Map() }
+pub type Bench { pairing: Pairing, limits: Limits, tracks: Map<Route, Track> = Map() }
 
-pub fn Bench.new(pairing: Pairing) -> Bench { Bench { pairing } }
+pub fn Bench.new(pairing: Pairing, limits: Limits) -> Bench { Bench { pairing, limits } }
 
 // A reply travels the opposite way to the message that it's about.
 fn route_of(pairing: Pairing, entry: Entry) -> Route? {
@@ -35,17 +35,17 @@ pub fn Bench.observe(edit self, line: Size, entry: Entry) -> Observation? {
   route = try route_of(@pairing, entry)
   at = Stamp { line, time: entry.time }
   edit track = @tracks.get_or_insert(route, Track { channel: :idle, latest: entry.time })
-  findings = track.observe(at, entry.content)
+  findings = track.observe(at, entry.content, @limits)
   Observation { at, route, findings }
 }
 
-fn Track.observe(edit self, at: Stamp, content: candump.Content) -> List<Finding> {
+fn Track.observe(edit self, at: Stamp, content: Content, limits: Limits) -> List<Finding> {
   :classic(data) = content else fail Unusable.can_fd
   if at.time < @latest { fail Unusable.out_of_order }
   @latest = at.time
 
   decoded = frame.decode(data) catch defect { return @channel.observe_defect(defect) }
-  @channel.observe(at, decoded)
+  @channel.observe(at, decoded, limits)
 }
 
 pub fn Bench.finish(self) -> List<Observation> {

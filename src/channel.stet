@@ -2,22 +2,36 @@
 
 import ./assembly { Assembly }
 import ./finding { Fault, Finding, Progress, Stamp }
-import ./frame { Chunk, Defect, Frame, PieceNumber }
+import ./frame { Chunk, Defect, Frame, Micros, PieceNumber, Reply }
+import ./pacing { Pacing }
+
+pub data Limits {
+  tolerance: Micros,  // By how much a gap may fall short, to allow for the logger's jitter.
+}
 
 // A long message that's under way.
-pub data Transfer { first_line: Size, assembly: Assembly } where not assembly.is_complete()
+pub data Transfer {
+  first_line: Size,
+  assembly: Assembly,
+  pacing: Pacing = Pacing(),
+  // The sender has done something after which nobody can say when a reply is due. From then on,
+  // the receiver isn't blamed for when it replies.
+  is_out_of_step: Bool = false,
+}
 
 fn Transfer.progress(self) -> Progress {
   Progress { first_line: @first_line, received: @assembly.payload.size, length: @assembly.length }
 }
 
+pub type Unfinished = Transfer where not it.assembly.is_complete()
+
 pub type Channel =
   | idle
-  | receiving(Transfer)
+  | receiving(Unfinished)
   // A message has gone wrong. What's left of it may still arrive, and isn't a new fault.
   | draining
 
-pub fn Channel.observe(edit self, at: Stamp, frame: Frame) -> List<Finding> {
+pub fn Channel.observe(edit self, at: Stamp, frame: Frame, limits: Limits) -> List<Finding> {
   require frame.is_well_formed()
 
   match frame {
@@ -26,19 +40,44 @@ pub fn Channel.observe(edit self, at: Stamp, frame: Frame) -> List<Finding> {
       findings + [Finding.delivered(at.line, payload)]
     }
     :first(length, bytes) => {
+      // A reply to the interrupted message may already be on its way.
+      is_out_of_step = self is :receiving(_)
       findings = @interrupt()
-      self = :receiving(Transfer { first_line: at.line, assembly: Assembly(length, bytes) })
+      assembly = Assembly(length, bytes)
+      self = :receiving(Transfer { first_line: at.line, assembly, is_out_of_step })
       findings
     }
-    :piece(number, bytes) => @observe_piece(number, bytes)
-    :reply(_) => []
+    :piece(number, bytes) => match replace(edit self, :draining) {
+      :idle => [:fault(:stray_piece)]
+      :draining => []
+      :receiving(transfer) => @add_piece(transfer, at.time, number, bytes, limits)
+    }
+    :reply(reply) => match replace(edit self, :draining) {
+      :idle => {
+        self = :idle
+        [:fault(:stray_reply)]
+      }
+      :draining => []
+      :receiving(transfer) => @add_reply(transfer, reply)
+    }
   }
 }
 
-// As the standard says, a message carries on past a frame that makes no sense.
+// As the standard says, a message carries on past a frame that makes no sense, unless that's the
+// awaited reply and its status is unknown.
 pub fn Channel.observe_defect(edit self, defect: Defect) -> List<Finding> {
-  if self is :idle and not defect.is_reply { self = :draining }
-  [:fault(:malformed(defect))]
+  fault = Fault.malformed(defect)
+  if edit self is :receiving(transfer) {
+    if defect is :unknown_status and transfer.pacing.awaits_reply() {
+      return @abandon(transfer.progress(), fault)
+    }
+
+    if not defect.is_reply { transfer.is_out_of_step = true }
+  } else if not defect.is_reply {
+    self = :draining
+  }
+
+  [:fault(fault)]
 }
 
 pub fn Channel.finish(self) -> List<Finding> {
@@ -57,28 +96,66 @@ fn Channel.abandon(edit self, progress: Progress, fault: Fault) -> List<Finding>
   [:fault(fault), :abandoned(progress)]
 }
 
-fn Channel.observe_piece(edit self, number: PieceNumber, bytes: Chunk) -> List<Finding> {
-  match replace(edit self, :draining) {
-    :idle => [:fault(:stray_piece)]
-    :draining => []
-    :receiving(transfer) => @add_piece(transfer, number, bytes)
-  }
-}
-
+// A piece that comes too early is a fault, but its bytes still belong to the message.
 fn Channel.add_piece(
   edit self,
-  take transfer: Transfer,
+  take before: Unfinished,
+  now: Micros,
   number: PieceNumber,
   bytes: Chunk,
+  limits: Limits,
 ) -> List<Finding> {
-  progress = transfer.progress()
-  var assembly = take transfer.assembly
-  assembly.add(number, bytes) catch misfit { return @abandon(progress, :misfit(misfit)) }
-  if assembly.is_complete() {
-    self = :idle
-    return [:delivered(progress.first_line, assembly.payload)]
+  var transfer: Transfer = before, findings = List<Finding>()
+  if transfer.pacing.awaits_reply() {
+    findings.push(:fault(:no_permission(number)))
+    transfer.is_out_of_step = true
   }
 
-  self = :receiving(Transfer { first_line: progress.first_line, assembly })
-  []
+  if transfer.pacing.short_gap(now, limits.tolerance) is some(elapsed) {
+    findings.push(:fault(:too_soon(number, elapsed, transfer.pacing.gap)))
+  }
+
+  transfer.pacing.count_piece(now)
+  transfer.assembly.add(number, bytes) catch misfit {
+    return findings + @abandon(transfer.progress(), :misfit(misfit))
+  }
+
+  if transfer.assembly.is_complete() {
+    self = if transfer.is_out_of_step { :draining } else { :idle }
+    findings.push(:delivered(transfer.first_line, transfer.assembly.into_payload()))
+  } else {
+    self = :receiving(transfer)
+  }
+
+  findings
+}
+
+fn Channel.add_reply(edit self, take transfer: Unfinished, reply: Reply) -> List<Finding> {
+  if not transfer.pacing.awaits_reply() and not transfer.is_out_of_step {
+    self = :receiving(transfer)
+    return [:fault(:reply_in_block)]
+  }
+
+  var findings = List<Finding>()
+  match reply {
+    :proceed(grant) => {
+      transfer.pacing.apply(grant)
+      if grant.has_reserved_gap() { findings.push(:fault(:reserved_gap(grant.gap_code))) }
+    }
+    :wait => {}
+    :overflow => return @refuse(transfer)
+  }
+
+  self = :receiving(transfer)
+  findings
+}
+
+// A receiver may refuse a message, but only before it has taken any piece.
+fn Channel.refuse(edit self, transfer: Transfer) -> List<Finding> {
+  if transfer.assembly.pieces > 0 and not transfer.is_out_of_step {
+    return @abandon(transfer.progress(), :late_refusal)
+  }
+
+  self = if transfer.is_out_of_step { :draining } else { :idle }
+  [:refused(transfer.progress())]
 }

@@ -1,17 +1,23 @@
 import codec
 import ./frame
 
-// Each word is a frame in hex, on a line of its own and 1 ms after the one before.
+// Each word is a frame in hex, on a line of its own and 1 ms after the one before, or a pause such
+// as +500, which adds that many microseconds.
 fn findings_of(script: Str) -> List<Finding> {
-  var channel = Channel.idle, findings = List<Finding>()
-  for index, word in script.words().list() {
-    at = Stamp { line: index + 1, time: index * 1000 }
+  var channel = Channel.idle, findings = List<Finding>(), at = Stamp { line: 0, time: 0 }
+  for word in script.words() {
+    if word.strip_prefix("+") is some(pause) {
+      at.time += pause.to_int() else panic("not a pause")
+      continue
+    }
+
+    at = Stamp { line: at.line + 1, time: at.time + 1000 }
     decoded = frame.decode(bytes_of(word)) catch defect {
       findings += channel.observe_defect(defect)
       continue
     }
 
-    findings += channel.observe(at, decoded)
+    findings += channel.observe(at, decoded, Limits { tolerance: 0 })
   }
 
   findings + channel.finish()
@@ -81,4 +87,65 @@ test "a malformed frame is a fault, and doesn't end the message" {
 
 test "a log may end in the middle of a message" {
   expect findings_of("{first} {go} {one}") == [:cut_off(after(13))]
+}
+
+const go_one = "300100"
+const go_two = "300200"
+const wait = "310000"
+const overflow = "320000"
+
+test "the block size may change with each reply" {
+  expect findings_of("{first} {go_one} {one} {wait} {wait} {go_two} {two} {three}") == [whole(1)]
+  expect findings_of("{first} {go_two} {one} {two} {go_one} {three}") == [whole(1)]
+}
+
+test "a piece needs permission, and the message is still rebuilt without it" {
+  expect findings_of("{first} {each("", wait)} {one} {go} {two} {three}")
+    == [:fault(:no_permission(1)), whole(1)]
+  expect findings_of("{first} {go_two} {one} {two} {three}")
+    == [:fault(:no_permission(3)), whole(1)]
+}
+
+test "a receiver isn't blamed for replies that the sender put out of step" {
+  expect findings_of("{first} {go_two} {one} {two} {three} {go_two}")
+    == [:fault(:no_permission(3)), whole(1)]
+  expect findings_of("{first} {one} {go_two} {two} {go_two} {three}")
+    == [:fault(:no_permission(1)), whole(1)]
+  expect findings_of("{first} {first} {go} {go} {one} {two} {three}")
+    == [:fault(:interrupted), :abandoned(after(6)), whole(2)]
+  expect findings_of("{first} {one} {overflow} {two}")
+    == [:fault(:no_permission(1)), :refused(after(13))]
+}
+
+test "each piece keeps the gap of the latest reply, even across a reply" {
+  expect findings_of("{first} 300205 {one} +4000 {two} 300002 {three}") == [whole(1)]
+  expect findings_of("{first} 300205 {one} +3999 {two} 300002 {three}")
+    == [:fault(:too_soon(2, 4999, 5000)), whole(1)]
+  expect findings_of("{first} {go_two} {one} {two} 300003 {three}")
+    == [:fault(:too_soon(3, 2000, 3000)), whole(1)]
+}
+
+test "a reserved gap is the receiver's fault, and binds the sender to 127 ms" {
+  expect findings_of("{first} 300080 {one} +126000 {two} {three}")
+    == [:fault(:reserved_gap(0x80)), :fault(:too_soon(3, 1000, 127_000)), whole(1)]
+}
+
+test "a reply out of turn is the receiver's fault, and binds nobody" {
+  expect findings_of("{first} {go} {one} {each("30017F", wait, overflow)} {two} {three}")
+    == [:fault(:reply_in_block), whole(1)]
+  expect findings_of("{first} {go} {one} {two} {three} {go}") == [whole(1), :fault(:stray_reply)]
+}
+
+test "a receiver may refuse a message, but only at its start" {
+  expect findings_of("{first} {each("", wait)} {overflow}") == [:refused(after(6))]
+  expect findings_of("{first} {overflow} {one} {two}") == [:refused(after(6)), :fault(:stray_piece)]
+  expect findings_of("{first} {go_one} {one} {overflow} {two}")
+    == [:fault(:late_refusal), :abandoned(after(13))]
+}
+
+test "an unknown status ends the message only if a reply was due" {
+  unknown = Finding.fault(:malformed(:unknown_status))
+  expect findings_of("{first} 330000 {first} {go} {one} {two} {three}")
+    == [unknown, :abandoned(after(6)), whole(3)]
+  expect findings_of("{first} {go} 330000 {one} {two} {three}") == [unknown, whole(1)]
 }

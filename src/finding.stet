@@ -1,7 +1,7 @@
 // What the checker can find in a log.
 
 import ./assembly { Misfit }
-import ./frame { Defect, Length, Micros }
+import ./frame { Defect, Length, Micros, PieceNumber }
 
 // Where a frame is in the log.
 pub data Stamp { line: Size, time: Micros }
@@ -9,13 +9,29 @@ pub data Stamp { line: Size, time: Micros }
 pub type Side = sender | receiver
 
 // A way to break the agreement.
-pub type Fault = malformed(Defect) | misfit(Misfit) | interrupted | stray_piece
+pub type Fault =
+  | malformed(Defect)
+  | misfit(Misfit)
+  | interrupted
+  | stray_piece
+  | no_permission(PieceNumber)
+  | too_soon(number: PieceNumber, elapsed: Int, gap: Micros)
+  | stray_reply
+  | reply_in_block
+  | reserved_gap(code: u8)
+  | late_refusal
 
 pub table blame(fault: Fault) -> Side {
   :malformed(defect) => if defect.is_reply { :receiver } else { :sender }
   :misfit(_)         => :sender
   :interrupted       => :sender
   :stray_piece       => :sender
+  :no_permission(_)  => :sender
+  :too_soon(_, _, _) => :sender
+  :stray_reply       => :receiver
+  :reply_in_block    => :receiver
+  :reserved_gap(_)   => :receiver
+  :late_refusal      => :receiver
 }
 
 // How far a message got.
@@ -25,4 +41,5 @@ pub type Finding =
   | delivered(first_line: Size, payload: List<u8>)
   | fault(Fault)
   | abandoned(Progress)
+  | refused(Progress)  // The receiver has no room for the message.
   | cut_off(Progress)  // The log ends in the middle of the message.

@@ -6,6 +6,7 @@ import system
 import ./address { Pair, Pairing }
 import ./bench { Bench, Unusable }
 import ./candump
+import ./channel { Limits }
 import ./report { Tally }
 
 // Checks ISO-TP transfers over eight-byte CAN frames.
@@ -15,7 +16,10 @@ type Command =
 
 data CheckOptions {
   pairs: List<Pair>,  // two identifiers that talk, as in 760:768, in place of the standard pairs
+  tolerance: Tolerance = 0s,  // let a gap fall short by this much, as in 100us
 }
+
+type Tolerance = Duration where it >= 0s, "can't be negative"
 
 Command is cli.Cli
 CheckOptions is cli.Cli { pairs as "-p --pair ID:ID" }
@@ -31,7 +35,8 @@ fn check_log(log: Path?, options: CheckOptions, write: fn([u8]) fails io.Error) 
     fail Trouble { message: system.unquoted_line("{e.id} is in more than one pair") }
   }
 
-  var bench = Bench(pairing), tally = Tally(), line_number = 0
+  limits = Limits { tolerance: options.tolerance.micros() }
+  var bench = Bench(pairing, limits), tally = Tally(), line_number = 0
   io.reader_or_stdin(log).each_line(line => {
     line_number += 1
     entry = candump.parse(line) else return

@@ -87,3 +87,23 @@ test "a log that can't be checked never passes" with scenarios {
     expect run_command("check -p 760:760").exit_code == 2
   })
 }
+
+test "--tolerance allows for jitter in the log's times" with scenarios {
+  log = """
+    (0.0000) can0 7E0#1014010203040506
+    (0.0010) can0 7E8#300005
+    (0.0020) can0 7E0#210708090A0B0C0D
+    (0.0069) can0 7E0#220E0F1011121314
+    """
+
+  with_tool(() => {
+    strict = run_command("check", input: log)
+    expect strict.exit_code == 1
+    expect strict.stdout.contains(
+      "sender 7E0: sent piece 2 after 4.9ms, but the minimum gap is 5ms"
+    )
+    expect run_command("check --tolerance 99us", input: log).exit_code == 1
+    expect run_command("check --tolerance 100us", input: log).exit_code == 0
+    expect run_command("check --tolerance=-1ms", input: log).exit_code == 2
+  })
+}

@@ -38,6 +38,7 @@ fn describe_finding(found: Finding, pair: Pair) -> Text {
       "FAULT by {side.name} {id}: {describe_fault(fault)}"
     }
     :abandoned(progress) => "abandoned {describe_progress(progress)}"
+    :refused(progress) => "refused {describe_progress(progress)}"
     :cut_off(progress) => "cut off {describe_progress(progress)}"
   }
 }
@@ -53,6 +54,15 @@ fn describe_fault(fault: Fault) -> Text {
     :misfit(:short(needed)) => "sent a piece without the {needed.with_noun("byte", "bytes")} due"
     :interrupted => "began a new message before finishing the last"
     :stray_piece => "sent a piece with no message under way"
+    :no_permission(number) => "sent piece {number} without waiting for the receiver's permission"
+    :too_soon(number, elapsed, gap) => {
+      "sent piece {number} after {elapsed * 1us}, but the minimum gap is {gap * 1us}"
+    }
+    :stray_reply => "replied with no message under way"
+    :reply_in_block => "replied in the middle of a block"
+    :reserved_gap(code) =>
+      "asked for the reserved gap {format_bytes([code])}, which counts as 127ms"
+    :late_refusal => "refused a message after taking some of its pieces"
   }
 }
 
@@ -80,7 +90,7 @@ pub fn Tally.add(edit self, observation: Observation) {
   for found in observation.findings {
     match found {
       :delivered(_, _) => @delivered += 1
-      :abandoned(_) | :cut_off(_) => @undelivered += 1
+      :abandoned(_) | :refused(_) | :cut_off(_) => @undelivered += 1
       :fault(fault) => match blame(fault) {
         :sender => @sender_faults += 1
         :receiver => @receiver_faults += 1
