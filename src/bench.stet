@@ -19,7 +19,14 @@ pub table Unusable | message: LogLine {
 
 type Track { channel: Channel, latest: Micros }
 
-pub type Bench { pairing: Pairing, limits: Limits, tracks: Map<Route, Track> = Map() }
+pub type Bench {
+  pairing: Pairing,
+  limits: Limits,
+  tracks: Map<Route, Track> = Map(),
+  // The times that the log is known to cover, by frames of any identifier.
+  start: Micros = Int.max_value(),
+  end: Micros = 0,
+}
 
 pub fn Bench.new(pairing: Pairing, limits: Limits) -> Bench { Bench { pairing, limits } }
 
@@ -32,9 +39,11 @@ fn route_of(pairing: Pairing, entry: Entry) -> Route? {
 
 // Returns none if the frame belongs to no pair.
 pub fn Bench.observe(edit self, line: Size, entry: Entry) -> Observation? {
+  @start = min(@start, entry.time)
+  @end = max(@end, entry.time)
   route = try route_of(@pairing, entry)
   at = Stamp { line, time: entry.time }
-  edit track = @tracks.get_or_insert(route, Track { channel: :idle, latest: entry.time })
+  edit track = @tracks.get_or_insert(route, Track { channel: :unseen, latest: @start })
   findings = track.observe(at, entry.content, @limits)
   Observation { at, route, findings }
 }
@@ -42,12 +51,19 @@ pub fn Bench.observe(edit self, line: Size, entry: Entry) -> Observation? {
 fn Track.observe(edit self, at: Stamp, content: Content, limits: Limits) -> List<Finding> {
   :classic(data) = content else fail Unusable.can_fd
   if at.time < @latest { fail Unusable.out_of_order }
+  overdue = @channel.advance(@latest, at.time, limits)
   @latest = at.time
 
-  decoded = frame.decode(data) catch defect { return @channel.observe_defect(defect) }
-  @channel.observe(at, decoded, limits)
+  decoded = frame.decode(data) catch defect { return overdue + @channel.observe_defect(defect) }
+  overdue + @channel.observe(at, decoded, limits)
 }
 
-pub fn Bench.finish(self) -> List<Observation> {
-  @tracks.map((route, track) => Observation { at: none, route, findings: track.channel.finish() })
+pub fn Bench.finish(take self) -> List<Observation> {
+  var observations = List<Observation>()
+  for route, edit track in @tracks {
+    overdue = track.channel.advance(track.latest, @end, @limits)
+    observations.push(Observation { at: none, route, findings: overdue + track.channel.finish() })
+  }
+
+  observations
 }

@@ -1,5 +1,6 @@
 fn observe_log(log: Str) -> List<(Text, Finding)> {
-  var bench = Bench(Pairing([]), Limits { tolerance: 0 }), observations = List<Observation>()
+  var bench = Bench(Pairing([]), Limits { timeout: 1_000_000, tolerance: 0 })
+  var observations = List<Observation>()
   for index, line in log.lines() {
     entry = candump.parse(line) else continue
     if bench.observe(index + 1, entry) is some(observation) { observations.push(observation) }

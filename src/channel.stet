@@ -6,12 +6,14 @@ import ./frame { Chunk, Defect, Frame, Micros, PieceNumber, Reply }
 import ./pacing { Pacing }
 
 pub data Limits {
+  timeout: Micros,    // How long either side may keep the other waiting.
   tolerance: Micros,  // By how much a gap may fall short, to allow for the logger's jitter.
 }
 
 // A long message that's under way.
 pub data Transfer {
   first_line: Size,
+  last_step: Stamp,  // The latest frame that wasn't ignored, which starts the timeout.
   assembly: Assembly,
   pacing: Pacing = Pacing(),
   // The sender has done something after which nobody can say when a reply is due. From then on,
@@ -23,13 +25,42 @@ fn Transfer.progress(self) -> Progress {
   Progress { first_line: @first_line, received: @assembly.payload.size, length: @assembly.length }
 }
 
+// The sender's time only starts to run out once the gap lets it send.
+fn Transfer.is_stalled(self, now: Micros, limits: Limits) -> Bool {
+  gap = if @pacing.awaits_reply() { 0 } else { @pacing.gap }
+  now - @last_step.time - gap > limits.timeout
+}
+
+// A receiver has reason to give up on pieces that came out of step, so that is no new fault.
+fn Transfer.stall_fault(self) -> Fault? {
+  if not @pacing.awaits_reply() { return Fault.no_piece(@last_step) }
+  if @is_out_of_step and @assembly.pieces > 0 { none } else { Fault.no_reply(@last_step) }
+}
+
 pub type Unfinished = Transfer where not it.assembly.is_complete()
 
 pub type Channel =
+  // The log has only just begun, perhaps in the middle of a message.
+  | unseen
   | idle
   | receiving(Unfinished)
   // A message has gone wrong. What's left of it may still arrive, and isn't a new fault.
   | draining
+
+// Lets time pass, from the channel's latest frame or else from the start of the log. Call this
+// before each frame, and before `finish`.
+pub fn Channel.advance(edit self, from: Micros, now: Micros, limits: Limits) -> List<Finding> {
+  :receiving(transfer) = self else {
+    if now - from > limits.timeout { self = :idle }
+    return []
+  }
+
+  if not transfer.is_stalled(now, limits) { return [] }
+  progress = transfer.progress()
+  if transfer.stall_fault() is some(fault) { return @abandon(progress, fault) }
+  self = :draining
+  [:abandoned(progress)]
+}
 
 pub fn Channel.observe(edit self, at: Stamp, frame: Frame, limits: Limits) -> List<Finding> {
   require frame.is_well_formed()
@@ -44,21 +75,23 @@ pub fn Channel.observe(edit self, at: Stamp, frame: Frame, limits: Limits) -> Li
       is_out_of_step = self is :receiving(_)
       findings = @interrupt()
       assembly = Assembly(length, bytes)
-      self = :receiving(Transfer { first_line: at.line, assembly, is_out_of_step })
+      self = :receiving(Transfer { first_line: at.line, last_step: at, assembly, is_out_of_step })
       findings
     }
     :piece(number, bytes) => match replace(edit self, :draining) {
+      :unseen => [:missed_start]
       :idle => [:fault(:stray_piece)]
       :draining => []
-      :receiving(transfer) => @add_piece(transfer, at.time, number, bytes, limits)
+      :receiving(transfer) => @add_piece(transfer, at, number, bytes, limits)
     }
     :reply(reply) => match replace(edit self, :draining) {
+      :unseen => [:missed_start]
       :idle => {
         self = :idle
         [:fault(:stray_reply)]
       }
       :draining => []
-      :receiving(transfer) => @add_reply(transfer, reply)
+      :receiving(transfer) => @add_reply(transfer, at, reply)
     }
   }
 }
@@ -100,7 +133,7 @@ fn Channel.abandon(edit self, progress: Progress, fault: Fault) -> List<Finding>
 fn Channel.add_piece(
   edit self,
   take before: Unfinished,
-  now: Micros,
+  at: Stamp,
   number: PieceNumber,
   bytes: Chunk,
   limits: Limits,
@@ -111,11 +144,12 @@ fn Channel.add_piece(
     transfer.is_out_of_step = true
   }
 
-  if transfer.pacing.short_gap(now, limits.tolerance) is some(elapsed) {
+  if transfer.pacing.short_gap(at.time, limits.tolerance) is some(elapsed) {
     findings.push(:fault(:too_soon(number, elapsed, transfer.pacing.gap)))
   }
 
-  transfer.pacing.count_piece(now)
+  transfer.last_step = at
+  transfer.pacing.count_piece(at.time)
   transfer.assembly.add(number, bytes) catch misfit {
     return findings + @abandon(transfer.progress(), :misfit(misfit))
   }
@@ -130,7 +164,12 @@ fn Channel.add_piece(
   findings
 }
 
-fn Channel.add_reply(edit self, take transfer: Unfinished, reply: Reply) -> List<Finding> {
+fn Channel.add_reply(
+  edit self,
+  take transfer: Unfinished,
+  at: Stamp,
+  reply: Reply,
+) -> List<Finding> {
   if not transfer.pacing.awaits_reply() and not transfer.is_out_of_step {
     self = :receiving(transfer)
     return [:fault(:reply_in_block)]
@@ -146,6 +185,7 @@ fn Channel.add_reply(edit self, take transfer: Unfinished, reply: Reply) -> List
     :overflow => return @refuse(transfer)
   }
 
+  transfer.last_step = at
   self = :receiving(transfer)
   findings
 }

@@ -1,25 +1,30 @@
 import codec
 import ./frame
 
+const limits = Limits { timeout: 1_000_000, tolerance: 0 }
+
 // Each word is a frame in hex, on a line of its own and 1 ms after the one before, or a pause such
 // as +500, which adds that many microseconds.
 fn findings_of(script: Str) -> List<Finding> {
-  var channel = Channel.idle, findings = List<Finding>(), at = Stamp { line: 0, time: 0 }
+  var channel = Channel.unseen, findings = List<Finding>(), at = Stamp { line: 0, time: 0 }, now = 0
   for word in script.words() {
     if word.strip_prefix("+") is some(pause) {
-      at.time += pause.to_int() else panic("not a pause")
+      now += pause.to_int() else panic("not a pause")
       continue
     }
 
-    at = Stamp { line: at.line + 1, time: at.time + 1000 }
+    now += 1000
+    findings += channel.advance(at.time, now, limits)
+    at = Stamp { line: at.line + 1, time: now }
     decoded = frame.decode(bytes_of(word)) catch defect {
       findings += channel.observe_defect(defect)
       continue
     }
 
-    findings += channel.observe(at, decoded, Limits { tolerance: 0 })
+    findings += channel.observe(at, decoded, limits)
   }
 
+  findings += channel.advance(at.time, now, limits)
   findings + channel.finish()
 }
 
@@ -148,4 +153,47 @@ test "an unknown status ends the message only if a reply was due" {
   expect findings_of("{first} 330000 {first} {go} {one} {two} {three}")
     == [unknown, :abandoned(after(6)), whole(3)]
   expect findings_of("{first} {go} 330000 {one} {two} {three}") == [unknown, whole(1)]
+}
+
+fn stamp(line: Size) -> Stamp { Stamp { line, time: line * 1000 } }
+
+test "a receiver has a second to reply, and each wait starts that again" {
+  expect findings_of("{first} +999000 {wait} +999000 {go} {one} {two} {three}") == [whole(1)]
+  expect findings_of("{first} +999001 {go} {one} {two} {three}")
+    == [:fault(:no_reply(stamp(1))), :abandoned(after(6))]
+  expect findings_of("{first} {go_one} {one} +1000001")
+    == [:fault(:no_reply(stamp(3))), :abandoned(after(13))]
+}
+
+test "a sender has a second for each piece, on top of the gap" {
+  expect findings_of("{first} 300005 {one} +1004000 {two} +4000 {three}") == [whole(1)]
+  expect findings_of("{first} 300005 {one} +1004001 {two} +4000 {three}")
+    == [:fault(:no_piece(stamp(3))), :abandoned(after(13))]
+}
+
+test "a frame that's ignored doesn't restart the timeout" {
+  expect findings_of("{first} {go} +900000 {wait} +900000")
+    == [:fault(:reply_in_block), :fault(:no_piece(stamp(2))), :abandoned(after(6))]
+}
+
+test "a sender that tries again after the timeout isn't blamed" {
+  expect findings_of("{first} +1000000 {first} {go} {one} {two} {three}")
+    == [:fault(:no_reply(stamp(1))), :abandoned(after(6)), whole(2)]
+}
+
+test "a receiver may give up on pieces that came out of step, but must answer a first frame" {
+  expect findings_of("{first} {one} +2000000") == [:fault(:no_permission(1)), :abandoned(after(13))]
+  expect findings_of("{first} {first} +2000000").has(:fault(:no_reply(stamp(2))))
+}
+
+test "a log may begin in the middle of a message" {
+  expect findings_of("{each(go, two)} {three} {first} {go} {one} {two} {three}")
+    == [:missed_start, whole(3)]
+  expect findings_of("+1000000 {two}") == [:fault(:stray_piece)]
+  expect findings_of("+1000000 {go}") == [:fault(:stray_reply)]
+}
+
+test "what's left of a bad message is excused only until the channel falls quiet" {
+  expect findings_of("{first} {go} {two} {three} +1000000 {three}")
+    == [:fault(:misfit(:wrong_number(1, 2))), :abandoned(after(6)), :fault(:stray_piece)]
 }

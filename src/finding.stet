@@ -16,6 +16,8 @@ pub type Fault =
   | stray_piece
   | no_permission(PieceNumber)
   | too_soon(number: PieceNumber, elapsed: Int, gap: Micros)
+  | no_piece(since: Stamp)
+  | no_reply(since: Stamp)
   | stray_reply
   | reply_in_block
   | reserved_gap(code: u8)
@@ -28,6 +30,8 @@ pub table blame(fault: Fault) -> Side {
   :stray_piece       => :sender
   :no_permission(_)  => :sender
   :too_soon(_, _, _) => :sender
+  :no_piece(_)       => :sender
+  :no_reply(_)       => :receiver
   :stray_reply       => :receiver
   :reply_in_block    => :receiver
   :reserved_gap(_)   => :receiver
@@ -43,3 +47,4 @@ pub type Finding =
   | abandoned(Progress)
   | refused(Progress)  // The receiver has no room for the message.
   | cut_off(Progress)  // The log ends in the middle of the message.
+  | missed_start       // The log begins in the middle of a message.

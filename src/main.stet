@@ -16,9 +16,11 @@ type Command =
 
 data CheckOptions {
   pairs: List<Pair>,  // two identifiers that talk, as in 760:768, in place of the standard pairs
+  timeout: Timeout = 1s,  // how long either side may keep the other waiting
   tolerance: Tolerance = 0s,  // let a gap fall short by this much, as in 100us
 }
 
+type Timeout = Duration where it > 0s, "must be more than 0"
 type Tolerance = Duration where it >= 0s, "can't be negative"
 
 Command is cli.Cli
@@ -35,7 +37,7 @@ fn check_log(log: Path?, options: CheckOptions, write: fn([u8]) fails io.Error) 
     fail Trouble { message: system.unquoted_line("{e.id} is in more than one pair") }
   }
 
-  limits = Limits { tolerance: options.tolerance.micros() }
+  limits = Limits { timeout: options.timeout.micros(), tolerance: options.tolerance.micros() }
   var bench = Bench(pairing, limits), tally = Tally(), line_number = 0
   io.reader_or_stdin(log).each_line(line => {
     line_number += 1

@@ -107,3 +107,29 @@ test "--tolerance allows for jitter in the log's times" with scenarios {
     expect run_command("check --tolerance=-1ms", input: log).exit_code == 2
   })
 }
+
+test "other traffic shows that a silence outlasted --timeout" with scenarios {
+  log = "(5.0) can0 7E0#1014010203040506\n(5.2) can0 123#00"
+  stdout = """
+    end of log can0 7E0:7E8 FAULT by receiver 7E8: sent no reply in time after line 1 (5.000000)
+    end of log can0 7E0:7E8 abandoned the message from line 1 after 6 of 20 bytes
+    messages: 0 delivered, 1 not delivered
+    faults: 0 by senders, 1 by receivers
+    frames: 1 checked, 1 of other identifiers
+
+    """
+
+  with_tool(() => {
+    expect run_command("check", input: log).exit_code == 3
+    expect run_command("check --timeout 150ms", input: log)
+      == CommandResult { exit_code: 1, stdout }
+    expect run_command("check --timeout 0s", input: log).exit_code == 2
+  })
+}
+
+test "a stray piece is a fault only once the log has run for the timeout" with scenarios {
+  with_tool(() => {
+    expect run_command("check", input: "(5.0) can0 123#00\n(6.0) can0 7E0#2100").exit_code == 3
+    expect run_command("check", input: "(5.0) can0 123#00\n(6.1) can0 7E0#2100").exit_code == 1
+  })
+}

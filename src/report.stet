@@ -2,25 +2,22 @@
 
 import ./bench { Observation }
 import ./candump { format_bytes, format_time }
-import ./finding { Fault, Finding, Progress, blame }
+import ./finding { Fault, Finding, Progress, Stamp, blame }
 import ./address { Pair }
 
 // One line for each finding.
 pub fn describe(observation: Observation) -> Text {
   var lines = ""
   for found in observation.findings {
-    place = if observation.at is some(at) {
-      "line {at.line} ({format_time(at.time)})"
-    } else {
-      "end of log"
-    }
-
+    place = if observation.at is some(at) { describe_stamp(at) } else { "end of log" }
     route = observation.route
     lines.add("{place} {route.bus} {route.pair} {describe_finding(found, route.pair)}\n")
   }
 
   lines
 }
+
+fn describe_stamp(at: Stamp) -> Text { "line {at.line} ({format_time(at.time)})" }
 
 fn describe_finding(found: Finding, pair: Pair) -> Text {
   match found {
@@ -40,6 +37,7 @@ fn describe_finding(found: Finding, pair: Pair) -> Text {
     :abandoned(progress) => "abandoned {describe_progress(progress)}"
     :refused(progress) => "refused {describe_progress(progress)}"
     :cut_off(progress) => "cut off {describe_progress(progress)}"
+    :missed_start => "missed the start of a message, which began before the log did"
   }
 }
 
@@ -58,6 +56,8 @@ fn describe_fault(fault: Fault) -> Text {
     :too_soon(number, elapsed, gap) => {
       "sent piece {number} after {elapsed * 1us}, but the minimum gap is {gap * 1us}"
     }
+    :no_piece(since) => "sent no piece in time after {describe_stamp(since)}"
+    :no_reply(since) => "sent no reply in time after {describe_stamp(since)}"
     :stray_reply => "replied with no message under way"
     :reply_in_block => "replied in the middle of a block"
     :reserved_gap(code) =>
@@ -90,7 +90,7 @@ pub fn Tally.add(edit self, observation: Observation) {
   for found in observation.findings {
     match found {
       :delivered(_, _) => @delivered += 1
-      :abandoned(_) | :refused(_) | :cut_off(_) => @undelivered += 1
+      :abandoned(_) | :refused(_) | :cut_off(_) | :missed_start => @undelivered += 1
       :fault(fault) => match blame(fault) {
         :sender => @sender_faults += 1
         :receiver => @receiver_faults += 1
