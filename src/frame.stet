@@ -8,6 +8,9 @@ pub const capacity = 7
 // The longest message that a first frame can announce without the 32-bit escape.
 const max_short_length = 4095
 
+// How long the standard lets either side keep the other waiting, in microseconds.
+pub const standard_timeout = 1_000_000
+
 pub type Micros = Int where 0 <= it
 pub type Data = List<u8> where it.size <= frame_size
 pub type Chunk = List<u8> where it.size <= capacity
