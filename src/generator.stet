@@ -46,7 +46,7 @@ pub fn Generator.next(edit self) -> TimedFrame? {
   @reply()
 }
 
-Generator is Iterator {
+pub Generator is Iterator {
   fn next(edit self) -> TimedFrame? { @next() }
 }
 

@@ -1,18 +1,23 @@
 // The command line, and all of the program's input and output.
 
 import cli
+import codec
 import io
 import system
 import ./address { Pair, Pairing }
 import ./bench { Bench, Unusable }
-import ./candump
+import ./candump { BusName }
 import ./channel { Limits }
+import ./generator { FrameTime, Generator, Payload }
+import ./profile { Profile }
 import ./report { Tally }
 
-// Checks ISO-TP transfers over eight-byte CAN frames.
+// Checks and generates ISO-TP transfers over eight-byte CAN frames.
 type Command =
   // check a bench log
   | check(log: cli.FileOrDash?, CheckOptions)
+  // print a correct log for a payload
+  | generate(hex: List<Text>, GenerateOptions)
 
 data CheckOptions {
   pairs: List<Pair>,  // two identifiers that talk, as in 760:768, in place of the standard pairs
@@ -23,8 +28,32 @@ data CheckOptions {
 type Timeout = Duration where it > 0s, "must be more than 0"
 type Tolerance = Duration where it >= 0s, "can't be negative"
 
+data GenerateOptions {
+  pair: Pair,  // the sender's identifier and the receiver's, as in 760:768
+  // the receiver's answers, of which the last repeats, as in 8:5ms,wait:100ms,2:500us
+  profile: Profile,
+  file: cli.FileOrDash?,  // take the payload's raw bytes from this file, in place of HEX
+  padding: Text = "CC",  // the byte that fills a frame, in hex, or none
+  bus: BusName = "can0",  // the name of the bus
+  start: Start = 0s,  // the time of the first frame
+  frame_time: FrameDuration = 500us,  // how long a frame takes on the bus
+}
+
+type Start = Duration where it >= 0s, "can't be negative"
+
+type FrameDuration = Duration
+  where FrameTime.of(it.micros()) is not none, "must be from 1us to 873ms"
+
 Command is cli.Cli
 CheckOptions is cli.Cli { pairs as "-p --pair ID:ID" }
+
+GenerateOptions is cli.Cli {
+  pair as "-p --pair ID:ID",
+  profile as "--profile ANSWERS",
+  file as "-f --file FILE",
+  padding as "--padding BYTE",
+  bus as "--bus NAME"
+}
 
 // The exit code of a run that couldn't do its job. `report.Verdict` has the others.
 const trouble = 2
@@ -68,11 +97,43 @@ fn check_log(log: Path?, options: CheckOptions, write: fn([u8]) fails io.Error) 
   tally
 }
 
+fn read_payload(hex: [Text], file: cli.FileOrDash?) -> Payload {
+  if hex.is_empty() == (file is none) {
+    fail Trouble { message: "give the payload either in hex or with --file" }
+  }
+
+  var bytes = if file is some(source) { io.reader_or_stdin(source.path()).read_all() } else { [] }
+  for word in hex.join(" ").words() {
+    bytes += codec.from_hex(word) else fail Trouble { message: "{word} isn't whole bytes in hex" }
+  }
+
+  Payload.of(bytes) else fail Trouble { message: "a payload has 1 to 4294967295 bytes" }
+}
+
+fn parse_padding(text: Str) -> u8? {
+  if text == "none" { return none }
+  some([byte]) = codec.from_hex(text)
+    else fail Trouble { message: "--padding must be two hex digits, or none" }
+
+  byte
+}
+
+fn generate_log(hex: [Text], options: GenerateOptions, write: fn([u8]) fails io.Error) {
+  padding = parse_padding(options.padding)
+  payload = read_payload(hex, options.file)
+  frames = Generator(payload, options.profile, options.start.micros(), options.frame_time.micros())
+  for timed in take frames {
+    id = if timed.frame is :reply(_) { options.pair.receiver } else { options.pair.sender }
+    write(candump.format(timed.time, options.bus, id, timed.frame.encode(padding)))
+  }
+}
+
 fn main() -> u8 {
   command = cli.read<Command>("brakebench") catch e { return cli.report(e) }
   var exit_code: u8 = 0
   io.with_stdout(write => match command {
     :check(log, options) => exit_code = check_log(log?.path(), options, write).verdict().exit_code
+    :generate(hex, options) => generate_log(hex, options, write)
   }) catch e {
     return match e {
       Trouble(reason) => io.report(trouble, "brakebench: {reason.message}")

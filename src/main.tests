@@ -133,3 +133,57 @@ test "a stray piece is a fault only once the log has run for the timeout" with s
     expect run_command("check", input: "(5.0) can0 123#00\n(6.1) can0 7E0#2100").exit_code == 1
   })
 }
+
+test "generate prints both sides of the transfer" with scenarios {
+  stdout = """
+    (0.000000) can0 760#100F414243444546
+    (0.000500) can0 768#300105CCCCCCCCCC
+    (0.001000) can0 760#214748494A4B4C4D
+    (0.001500) can0 768#300105CCCCCCCCCC
+    (0.006500) can0 760#224E4FCCCCCCCCCC
+
+    """
+
+  with_tool(() => {
+    generate = "generate -p 760:768 --profile 1:5ms"
+    write_file("payload", "ABCDEFGHIJKLMNO")
+    expect run_command("{generate} 4142434445464748494a '4B 4C' 4D4E4F") == CommandResult { stdout }
+    expect run_command("{generate} --file payload") == CommandResult { stdout }
+    expect run_command("{generate} --file -", input: "ABCDEFGHIJKLMNO") == CommandResult { stdout }
+  })
+}
+
+test "generate's options set the padding, the bus and the times" with scenarios {
+  stdout = """
+    (2.000000) vcan1 18DA0BF1#1008010203040506
+    (2.001000) vcan1 18DAF10B#300000
+    (2.002000) vcan1 18DA0BF1#210708
+
+    """
+
+  with_tool(() => {
+    generate = "generate -p 18DA0BF1:18DAF10B --profile 0:0ms"
+    options = "--padding none --bus vcan1 --start 2s --frame-time 1ms"
+    expect run_command("{generate} {options} 0102030405060708") == CommandResult { stdout }
+    expect run_command("{generate} --padding 55 3E").stdout
+      == "(0.000000) can0 18DA0BF1#013E555555555555\n"
+  })
+}
+
+test "generate prints nothing for a request that it can't meet" with scenarios {
+  with_tool(() => {
+    generate = "generate -p 760:768 --profile 1:5ms"
+    either = refusal("give the payload either in hex or with --file")
+    expect run_command(generate) == either
+    expect run_command("{generate} 3E --file -") == either
+    expect run_command("{generate} --file -") == refusal("a payload has 1 to 4294967295 bytes")
+    expect run_command("{generate} 3E 0 0") == refusal("\"0\" isn't whole bytes in hex")
+    expect run_command("{generate} 3E --padding CCCC")
+      == refusal("--padding must be two hex digits, or none")
+
+    for option in ["--frame-time 0s", "--frame-time 874ms", "--start=-1s", "--bus 'a b'"] {
+      result = run_command("{generate} 3E {option}")
+      expect result.exit_code == 2 and result.stdout == ""
+    }
+  })
+}
