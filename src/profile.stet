@@ -5,11 +5,12 @@ import ./frame { Grant, Micros, standard_timeout }
 // How long a receiver that has asked the sender to wait takes to reply again.
 pub type Hold = Int where 0 <= it <= standard_timeout
 
-pub type Answer = grant(Grant) | wait(Hold)
+pub type ValidGrant = Grant where not it.has_reserved_gap()
+pub type Answer = grant(ValidGrant) | wait(Hold)
 
 // The receiver gives the opening answers in order, and then repeats the last. That one is a grant,
 // so every message gets through.
-pub data Profile { opening: List<Answer>, last: Grant }
+pub data Profile { opening: List<Answer>, last: ValidGrant }
 
 pub fn Profile.answer(self, index: Size) -> Answer { @opening.get(index) else :grant(@last) }
 
