@@ -73,7 +73,7 @@ fn check_log(log: Path?, options: CheckOptions, write: fn([u8]) fails io.Error) 
     entry = candump.parse(line) else return
     observation = bench.observe(line_number, entry) else return tally.add_other_frame()
     tally.add(observation)
-    write(report.describe(observation))
+    report.print(observation, write)
   }) catch e {
     message = match e {
       candump.Problem(problem) => problem.message
@@ -90,7 +90,7 @@ fn check_log(log: Path?, options: CheckOptions, write: fn([u8]) fails io.Error) 
 
   for observation in bench.finish() {
     tally.add(observation)
-    write(report.describe(observation))
+    report.print(observation, write)
   }
 
   write(tally.summary())

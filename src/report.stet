@@ -5,16 +5,21 @@ import ./candump { format_bytes, format_time }
 import ./finding { Fault, Finding, Progress, Stamp, blame }
 import ./address { Pair }
 
-// One line for each finding.
-pub fn describe(observation: Observation) -> Text {
-  var lines = ""
+// A payload may have gigabytes, so it's turned into hex this many bytes at a time.
+const bytes_per_write = 4096
+
+// Writes one line for each finding.
+pub fn print<E>(observation: Observation, write: fn([u8]) fails E) {
+  route = observation.route
   for found in observation.findings {
     place = if observation.at is some(at) { describe_stamp(at) } else { "end of log" }
-    route = observation.route
-    lines.add("{place} {route.bus} {route.pair} {describe_finding(found, route.pair)}\n")
-  }
+    write("{place} {route.bus} {route.pair} {describe_finding(found, route.pair)}")
+    if found is :delivered(_, payload) {
+      for part in payload.chunks(bytes_per_write) { write(format_bytes(part)) }
+    }
 
-  lines
+    write("\n")
+  }
 }
 
 fn describe_stamp(at: Stamp) -> Text { "line {at.line} ({format_time(at.time)})" }
@@ -22,8 +27,7 @@ fn describe_stamp(at: Stamp) -> Text { "line {at.line} ({format_time(at.time)})"
 fn describe_finding(found: Finding, pair: Pair) -> Text {
   match found {
     :delivered(first_line, payload) => {
-      size = payload.size.with_noun("byte", "bytes")
-      "delivered {size} from line {first_line}: {format_bytes(payload)}"
+      "delivered {payload.size.with_noun("byte", "bytes")} from line {first_line}: "
     }
     :fault(fault) => {
       side = blame(fault)
