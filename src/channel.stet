@@ -1,7 +1,7 @@
 // Follows the messages that one sender sends to one receiver.
 
 import ./assembly { Assembly }
-import ./finding { Fault, Finding, Progress, Stamp }
+import ./finding { Fault, Finding, Progress, Stamp, blame }
 import ./frame { Chunk, Defect, Frame, Micros, PieceNumber, Reply }
 import ./pacing { Pacing }
 
@@ -47,9 +47,63 @@ pub type Channel =
   // A message has gone wrong. What's left of it may still arrive, and isn't a new fault.
   | draining
 
+spec fn assembly_of(channel: Channel) -> Assembly? {
+  if channel is :receiving(transfer) { transfer.assembly } else { none }
+}
+
+spec fn delivers(findings: [Finding]) -> Bool {
+  any found in findings { found is :delivered(_, _) }
+}
+
+spec fn reports_loss(findings: [Finding]) -> Bool {
+  any found in findings { found is :abandoned(_) | :refused(_) }
+}
+
+// Nothing is delivered, and the message under way is either untouched or reported as lost.
+spec fn adds_nothing(before: Channel, after: Channel, findings: [Finding]) -> Bool {
+  not delivers(findings)
+    and (assembly_of(after) == assembly_of(before)
+      or (assembly_of(after) is none and reports_loss(findings)))
+}
+
+// Whether this is the next piece of the message, with enough bytes.
+spec fn fits(assembly: Assembly, number: Int, bytes: [u8]) -> Bool {
+  number == (assembly.pieces + 1) % 16
+    and bytes.size >= min(7, assembly.length - assembly.payload.size)
+}
+
+// What a piece does. One that doesn't fit abandons the message. One that does adds its bytes up to
+// the announced length, and delivers the message exactly when that is reached.
+spec fn takes_piece(
+  before: Assembly,
+  number: Int,
+  bytes: [u8],
+  after: Channel,
+  findings: [Finding],
+) -> Bool {
+  if not fits(before, number, bytes) {
+    return assembly_of(after) is none and reports_loss(findings) and not delivers(findings)
+  }
+
+  missing = before.length - before.payload.size
+  if missing > 7 {
+    return not delivers(findings)
+      and assembly_of(after) is some(grown)
+      and grown.payload == before.payload + bytes
+      and grown.length == before.length
+      and grown.pieces == before.pieces + 1
+  }
+
+  assembly_of(after) is none and delivers(findings) and every found in findings {
+    if found is :delivered(_, payload) { payload == before.payload + bytes[..missing] }
+  }
+}
+
 // Lets time pass, from the channel's latest frame or else from the start of the log. Call this
 // before each frame, and before `finish`.
 pub fn Channel.advance(edit self, from: Micros, now: Micros, limits: Limits) -> List<Finding> {
+  claim adds_nothing(old self, self, result)
+
   :receiving(transfer) = self else {
     if now - from > limits.timeout { self = :idle }
     return []
@@ -64,6 +118,29 @@ pub fn Channel.advance(edit self, from: Micros, now: Micros, limits: Limits) -> 
 
 pub fn Channel.observe(edit self, at: Stamp, frame: Frame, limits: Limits) -> List<Finding> {
   require frame.is_well_formed()
+
+  claim match frame {
+    :single(payload) => assembly_of(self) is none and delivers(result) and every found in result {
+      if found is :delivered(_, delivered) { delivered == payload }
+    }
+    :first(length, bytes) => not delivers(result)
+      and assembly_of(self) is some(begun)
+      and (begun.length == length and begun.payload == bytes and begun.pieces == 0)
+    :piece(number, bytes) => if assembly_of(old self) is some(before) {
+      takes_piece(before, number, bytes, self, result)
+    } else {
+      adds_nothing(old self, self, result)
+    }
+    :reply(_) => adds_nothing(old self, self, result)
+  }
+
+  // A new message never silently takes the place of another.
+  claim if old self is :receiving(_) and frame is :single(_) | :first(_, _) { reports_loss(result) }
+
+  // Neither side is blamed for a frame that the other sent.
+  claim every found in result {
+    if found is :fault(fault) { (blame(fault) == :receiver) == (frame is :reply(_)) }
+  }
 
   match frame {
     :single(payload) => {
@@ -99,6 +176,8 @@ pub fn Channel.observe(edit self, at: Stamp, frame: Frame, limits: Limits) -> Li
 // As the standard says, a message carries on past a frame that makes no sense, unless that's the
 // awaited reply and its status is unknown.
 pub fn Channel.observe_defect(edit self, defect: Defect) -> List<Finding> {
+  claim adds_nothing(old self, self, result)
+
   fault = Fault.malformed(defect)
   if edit self is :receiving(transfer) {
     if defect is :unknown_status and transfer.pacing.awaits_reply() {
