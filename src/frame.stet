@@ -8,6 +8,9 @@ pub const capacity = 7
 // The longest message that a first frame can announce without the 32-bit escape.
 const max_short_length = 4095
 
+// The longest message that it can announce with the escape.
+pub const max_length = 0xFFFF_FFFF
+
 // How long the standard lets either side keep the other waiting, in microseconds.
 pub const standard_timeout = 1_000_000
 
@@ -16,7 +19,7 @@ pub type Data = List<u8> where it.size <= frame_size
 pub type Chunk = List<u8> where it.size <= capacity
 
 // The length of a message that doesn't fit in a single frame.
-pub type Length = Int where capacity < it <= 0xFFFF_FFFF
+pub type Length = Int where capacity < it <= max_length
 pub type PieceNumber = Int where 0 <= it <= 15
 
 // The receiver's permission to send a block of pieces. A block size of 0 allows all the rest.

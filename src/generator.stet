@@ -3,10 +3,12 @@
 // It keeps its own count of blocks and gaps, and shares none of that with the checker, so that each
 // is a test of the other.
 
-import ./frame { Frame, Grant, Micros, Reply, capacity, first_capacity, standard_timeout }
+import ./frame {
+  Frame, Grant, Micros, Reply, capacity, first_capacity, max_length, standard_timeout,
+}
 import ./profile { Profile }
 
-pub type Payload = List<u8> where 1 <= it.size <= 0xFFFF_FFFF
+pub type Payload = List<u8> where 1 <= it.size <= max_length
 
 // How long one frame takes on the bus. With the longest gap, it still has to be within the timeout.
 pub type FrameTime = Int where 1 <= it <= standard_timeout - 127_000

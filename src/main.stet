@@ -8,6 +8,7 @@ import ./address { Pair, Pairing }
 import ./bench { Bench, Unusable }
 import ./candump { BusName }
 import ./channel { Limits }
+import ./frame { max_length, standard_timeout }
 import ./generator { FrameTime, Generator, Payload }
 import ./profile { Profile }
 import ./report { Tally }
@@ -21,7 +22,7 @@ type Command =
 
 data CheckOptions {
   pairs: List<Pair>,  // two identifiers that talk, as in 760:768, in place of the standard pairs
-  timeout: Timeout = 1s,  // how long either side may keep the other waiting
+  timeout: Timeout = standard_timeout * 1us,  // how long either side may keep the other waiting
   tolerance: Tolerance = 0s,  // let a gap fall short by this much, as in 100us
 }
 
@@ -102,12 +103,17 @@ fn read_payload(hex: [Text], file: cli.FileOrDash?) -> Payload {
     fail Trouble { message: "give the payload either in hex or with --file" }
   }
 
-  var bytes = if file is some(source) { io.reader_or_stdin(source.path()).read_all() } else { [] }
+  var bytes = if file is some(source) {
+    io.reader_or_stdin(source.path()).read_all(max_length)
+  } else {
+    []
+  }
+
   for word in hex.join(" ").words() {
     bytes += codec.from_hex(word) else fail Trouble { message: "{word} isn't whole bytes in hex" }
   }
 
-  Payload.of(bytes) else fail Trouble { message: "a payload has 1 to 4294967295 bytes" }
+  Payload.of(bytes) else fail Trouble { message: "a payload has 1 to {max_length} bytes" }
 }
 
 fn parse_padding(text: Str) -> u8? {
