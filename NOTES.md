@@ -3,10 +3,13 @@
 ## Open questions
 - **Is the protocol ISO-TP?** The brief names none. Its words fit ISO 15765-2 on classic CAN with
   normal addressing, so that is what the program speaks, and logs are in the format of `candump -L`.
+  CAN FD and extended or mixed addressing aren't supported.
 - **Does the minimum gap hold from the last piece of one block to the first of the next?** Stacks
   differ. Here it does, and the gap is the one in the newer reply.
 - **Does a reply that arrives in the middle of a block count as "the latest"?** Here it doesn't: the
   standard tells a sender to ignore it, so it is the receiver's fault and binds nobody.
+- **How long may a side stay silent?** The brief gives no limit, but a stalled transfer has to be
+  somebody's fault. The default is the standard's one second.
 
 ## Rules that must always hold
 1. A skipped piece number abandons that message. It is never reported as delivered.
@@ -16,3 +19,24 @@
 5. Transfers between different address pairs are kept apart, however they interleave.
 6. The side that broke the agreement is named, and a side that kept it is never blamed.
 7. A log that couldn't be read, or in which nothing was checked, never passes.
+
+## Other rules
+- The log is taken to be complete. A frame that the logger lost looks like one that was never sent.
+- The checker measures a gap from one piece's timestamp to the next. The generator adds
+  `--frame-time` to each gap, so that the bus is idle for all of it.
+- Times are kept in whole microseconds, and finer digits are dropped.
+- The sender's timeout is lengthened by the gap. Each wait restarts the receiver's, with no limit on
+  how many there are. A frame that's ignored restarts neither.
+- A timeout is reported at that direction's next frame, or at the end of the log if frames of any
+  identifier show that the time ran out.
+- A piece or a reply with no message, within the timeout of the log's start, is nobody's fault.
+- Once a message is abandoned, its remaining pieces and replies aren't reported, until a new message
+  begins or that direction has been quiet for the timeout. A run of stray pieces is one fault.
+- Once a sender has sent a piece without permission, sent a malformed frame or restarted a message,
+  the receiver isn't blamed for when it replies to that message. It still has to answer a first frame
+  that no piece has followed.
+- A reserved gap binds the sender to 127 ms.
+- Padding may have any value, or be absent.
+- A CAN FD frame of a checked pair, a time that runs backward within one direction of a pair, or a
+  line that can't be read stops the check with exit code 2 and no summary.
+- Remote frames and error frames are skipped, and aren't counted.
