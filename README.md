@@ -77,12 +77,13 @@ Proved, for every input:
   each gap code means in microseconds is only tested.
 - A frame decodes to what was encoded, apart from the padding after a short piece.
 - A frame changes the state of just one direction of its own pair, on its own bus, and no
-  identifier is in two pairs.
+  identifier is in two pairs. All that pairs share is the time at which the log begins and ends.
 
-Only tested: reading and printing logs, the command line and exit codes, the checker's judgment of
-blocks, gaps and timeouts, and which side it blames. The tests generate correct transfers, spoil them
-in known ways and compare the blame, and compare interleaved pairs with each pair alone. Nothing has
-been compared with a real bench's log or another ISO-TP implementation.
+Only tested: reading and printing logs, passing their frames to and from the proved parts, the
+command line and exit codes, the checker's judgment of blocks, gaps and timeouts, and which side it
+blames. The tests generate correct transfers, spoil them in known ways and compare the blame, and
+compare interleaved pairs with each pair alone. Nothing has been compared with a real bench's log or
+another ISO-TP implementation.
 
 Arithmetic and indexes that aren't proved safe are checked at run time. Each command handles about
 three million frames a second, and keeps only the messages under way in memory.
