@@ -44,10 +44,25 @@ pub table Defect | is_reply: Bool | description: Str {
   unknown_status | true           | "a reply with an unknown status"
 }
 
-pub fn Grant.has_reserved_gap(self) -> Bool { @gap_code is not (0..=0x7F | 0xF1..=0xF9) }
+// The standard's table of gaps, in microseconds: 0 to 127 ms, and 100 to 900 us from code 241 on.
+// The other codes are reserved.
+pub spec fn listed_gap(code: Int) -> Int? {
+  if code <= 127 { code * 1000 } else if 241 <= code <= 249 { (code - 240) * 100 } else { none }
+}
+
+// What claims mean by a grant's gap. They don't rest on `Grant.gap`, which both commands call.
+pub spec fn required_gap(grant: Grant) -> Int { listed_gap(grant.gap_code) else 127_000 }
+
+pub fn Grant.has_reserved_gap(self) -> Bool {
+  claim result == (listed_gap(@gap_code) is none)
+
+  @gap_code is not (0..=0x7F | 0xF1..=0xF9)
+}
 
 // The minimum time between pieces. The standard has a sender treat a reserved code as 127 ms.
 pub fn Grant.gap(self) -> Micros {
+  claim result == required_gap(self)
+
   match @gap_code {
     0..=0x7F => Int(@gap_code) * 1000
     0xF1..=0xF9 => (Int(@gap_code) - 0xF0) * 100
@@ -63,8 +78,43 @@ pub fn first_capacity(length: Length) -> Size {
 // Whether the bytes are meant as a reply, even a malformed one.
 pub fn is_reply(data: Data) -> Bool { data is [0x30..=0x3F, ..] }
 
+// The length in the eight bytes of a first frame: 12 bits, or if those are 0, the next 32.
+spec fn announced_length(data: [u8]) -> Int {
+  short = (data[0] - 0x10) * 256 + data[1]
+  if short > 0 { short } else { big_endian(data[2..6]) }
+}
+
+// Whether the standard allows a frame to have these bytes.
+spec fn is_legal(data: [u8]) -> Bool {
+  header = data.first() else return false
+  match header {
+    0x01..=0x07 => data.size > header
+    0x10..=0x1F => data.size == 8
+      and announced_length(data) > if header == 0x10 and data[1] == 0 { 4095 } else { 7 }
+    0x20..=0x2F => true
+    0x30..=0x32 => data.size >= 3
+    else => false
+  }
+}
+
 pub fn decode(data: Data) -> Frame {
-  claim if succeeds { (result is :reply(_)) == is_reply(data) }
+  // Nobody is blamed for a legal frame, and a bad reply is never taken for a sender's bad frame.
+  claim succeeds == is_legal(data)
+  claim if fails defect { defect.is_reply == is_reply(data) }
+  claim if succeeds {
+    (result is :reply(_)) == is_reply(data) and result.is_well_formed()
+  }
+
+  claim if succeeds {
+    match result {
+      :single(_) => data[0] <= 0x07
+      :first(length, _) => data[0] is 0x10..=0x1F and length == announced_length(data)
+      :piece(_, _) => data[0] is 0x20..=0x2F
+      :reply(:proceed(grant)) => data[..3] == [0x30, grant.block_size, grant.gap_code]
+      :reply(:wait) => data[0] == 0x31
+      :reply(:overflow) => data[0] == 0x32
+    }
+  }
 
   // A single frame's payload is the bytes that it announces, and none of those after them.
   claim if succeeds and result is :single(payload) { payload == data[1..1 + Int(data[0])] }

@@ -40,7 +40,22 @@ test "a gap is in milliseconds or in hundreds of microseconds, and a reserved on
   expect grant.gap() == micros and grant.has_reserved_gap() == is_reserved
 }
 
+test "all 256 codes have the standard's gaps, counted off in order" {
+  var gaps = List<Int?>()
+  for millis in 0..=127 { gaps.push((millis * 1ms).micros()) }
+  for _ in 0x80..=0xF0 { gaps.push(none) }
+  for micros in 100..=900 by 100 { gaps.push(micros) }
+  for _ in 0xFA..=0xFF { gaps.push(none) }
+  expect gaps.size == 256
+
+  for code, listed in gaps {
+    grant = Grant { block_size: 0, gap_code: u8(code) }
+    expect grant.gap() == (listed else 127_000) and grant.has_reserved_gap() == (listed is none)
+  }
+}
+
 test "encodes with padding or without" {
+  expect Frame.reply(:overflow).encode(none) == bytes_of("320000")
   expect Frame.single([0x3E, 0]).encode(0xCC) == bytes_of("023E00CCCCCCCCCC")
   expect Frame.piece(1, [9]).encode(none) == bytes_of("2109")
   expect Frame.first(4096, [1, 2]).encode(none) == bytes_of("1000000010000102")

@@ -4,7 +4,7 @@
 // is a test of the other.
 
 import ./frame {
-  Frame, Grant, Micros, Reply, capacity, first_capacity, max_length, standard_timeout,
+  Frame, Grant, Micros, Reply, capacity, first_capacity, max_length, required_gap, standard_timeout,
 }
 import ./profile { Profile }
 
@@ -79,7 +79,7 @@ spec fn has_room(frames: [TimedFrame]) -> Bool {
 // Whether the bus is idle for the latest gap between the last piece and one that ends at this time.
 spec fn keeps_gap(frames: [TimedFrame], time: Int, frame_time: Int) -> Bool {
   previous = last_piece_time(frames) else return true
-  latest_grant(frames) is some(grant) and time - frame_time - previous >= grant.gap()
+  latest_grant(frames) is some(grant) and time - frame_time - previous >= required_gap(grant)
 }
 
 pub fn Generator.new(

@@ -1,6 +1,6 @@
 // How a receiver answers, written as in 8:5ms,wait:100ms,2:500us.
 
-import ./frame { Grant, Micros, standard_timeout }
+import ./frame { Grant, Micros, listed_gap, standard_timeout }
 
 // How long a receiver that has asked the sender to wait takes to reply again.
 pub type Hold = Int where 0 <= it <= standard_timeout
@@ -60,10 +60,7 @@ fn format_micros(micros: Micros) -> Text {
 
 // A gap that a reply can't express is refused, and never rounded.
 fn gap_code_for(gap: Micros) -> u8? {
-  claim if result is some(gap_code) {
-    Grant { block_size: 0, gap_code }.gap() == gap
-      and not Grant { block_size: 0, gap_code }.has_reserved_gap()
-  }
+  claim every code: u8 { (result == code) == (listed_gap(code) == gap) }
 
   if gap % 1000 == 0 and gap <= 127_000 { return u8(gap / 1000) }
   if gap % 100 == 0 and gap <= 900 { return u8(0xF0 + gap / 100) }
