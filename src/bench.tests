@@ -1,7 +1,7 @@
 import ./address { CanId }
 import ./finding { Side, blame }
-import ./frame { Frame, Grant }
-import ./generator { FrameTime, Generator, TimedFrame }
+import ./frame { Frame, Grant, TimedFrame }
+import ./generator { FrameTime, Generator }
 import ./profile { Profile }
 
 fn observe_log(log: Str) -> List<(Text, Finding)> {

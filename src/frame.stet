@@ -33,6 +33,9 @@ pub type Frame =
   | piece(PieceNumber, Chunk)  // Only the announced length tells a piece's payload from padding.
   | reply(Reply)
 
+// As in a log, the time is when the frame ends.
+pub data TimedFrame { time: Micros, frame: Frame }
+
 // Why some bytes aren't a frame. A bad reply comes from a receiver, and the others from a sender.
 pub table Defect | is_reply: Bool | description: Str {
   empty          | false          | "a frame with no data"

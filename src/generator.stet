@@ -3,8 +3,12 @@
 // It keeps its own count of blocks and gaps, and shares none of that with the checker, so that each
 // is a test of the other.
 
+import ./agreement {
+  allows, announced, carried, due_number, has_room, keeps_gap, last_piece_time, latest_grant,
+  piece_count, pieces_since_grant,
+}
 import ./frame {
-  Frame, Grant, Micros, Reply, capacity, first_capacity, max_length, required_gap, standard_timeout,
+  Frame, Grant, Micros, Reply, TimedFrame, capacity, first_capacity, max_length, standard_timeout,
 }
 import ./profile { Profile }
 
@@ -12,9 +16,6 @@ pub type Payload = List<u8> where 1 <= it.size <= max_length
 
 // How long one frame takes on the bus. With the longest gap, it still has to be within the timeout.
 pub type FrameTime = Int where 1 <= it <= standard_timeout - 127_000
-
-// As in a log, the time is when the frame ends.
-pub data TimedFrame { time: Micros, frame: Frame }
 
 pub type Generator {
   pub readonly payload: Payload,
@@ -31,56 +32,18 @@ pub type Generator {
 }
   claim @sent <= @payload.size and carried(@history) == @payload[..@sent]
   claim @pieces == piece_count(@history)
-  claim @grant == latest_grant(@history)
-  claim @pieces_in_block == pieces_since_reply(@history)
+  claim if @grant is none { not has_room(@history) }
+  claim if @grant is not none {
+    @grant == latest_grant(@history) and @pieces_in_block == pieces_since_grant(@history)
+  }
   claim @last_piece == last_piece_time(@history)
-  claim if @sent == 0 { @history.is_empty() }
+  claim (@sent == 0) == @history.is_empty()
+  claim if 0 < @sent < @payload.size { announced(@history) == @payload.size }
   claim if @history.last() is some(last) { @earliest >= last.time + @frame_time }
-
-// What someone who had watched these frames would know.
-
-spec fn carried(frames: [TimedFrame]) -> [u8] {
-  last = frames.last() else return []
-  earlier = carried(frames[..frames.size - 1])
-  match last.frame {
-    :single(bytes) | :first(_, bytes) | :piece(_, bytes) => earlier + bytes
-    :reply(_) => earlier
+  claim if @history.last() is some(last) and @last_piece is some(time) { time <= last.time }
+  claim if @history.last() is some(last) {
+    @earliest - last.time <= if has_room(@history) { @frame_time } else { standard_timeout }
   }
-}
-
-spec fn piece_count(frames: [TimedFrame]) -> Int {
-  frames.count(timed => timed.frame is :piece(_, _))
-}
-
-spec fn latest_grant(frames: [TimedFrame]) -> Grant? {
-  last = frames.last() else return none
-  match last.frame {
-    :reply(:proceed(grant)) => grant
-    :piece(_, _) => latest_grant(frames[..frames.size - 1])
-    else => none
-  }
-}
-
-spec fn pieces_since_reply(frames: [TimedFrame]) -> Int {
-  last = frames.last() else return 0
-  if last.frame is :piece(_, _) { pieces_since_reply(frames[..frames.size - 1]) + 1 } else { 0 }
-}
-
-spec fn last_piece_time(frames: [TimedFrame]) -> Int? {
-  last = frames.last() else return none
-  if last.frame is :piece(_, _) { last.time } else { last_piece_time(frames[..frames.size - 1]) }
-}
-
-spec fn has_room(frames: [TimedFrame]) -> Bool {
-  latest_grant(frames) is some(grant)
-    and (grant.block_size == 0 or pieces_since_reply(frames) < grant.block_size)
-}
-
-// Whether the bus is idle for the latest gap between the last piece and one that ends at this time.
-spec fn keeps_gap(frames: [TimedFrame], time: Int, frame_time: Int) -> Bool {
-  previous = last_piece_time(frames) else return true
-  latest_grant(frames) is some(grant) and time - frame_time - previous >= required_gap(grant)
-}
 
 pub fn Generator.new(
   take payload: Payload,
@@ -99,9 +62,18 @@ pub fn Generator.next(edit self) -> TimedFrame? {
   // Every piece respects the latest block size and minimum gap, and has the next number.
   claim if result is some(timed) and timed.frame is :piece(number, _) {
     has_room(before)
-      and keeps_gap(before, timed.time, @frame_time)
-      and number == (piece_count(before) + 1) % 16
+      and keeps_gap(before, timed.time - @frame_time)  // The bus is idle for all of the gap.
+      and number == due_number(before)
   }
+
+  // Every frame keeps the whole agreement, timeouts included. So a single frame is only ever a
+  // whole message, and a payload goes in one just if it fits.
+  claim if result is some(timed) { allows(before, timed, standard_timeout, 0) }
+  claim if result is some(timed) and before.is_empty() {
+    (timed.frame is :single(_)) == (@payload.size <= 7)
+  }
+
+  claim if result is some(timed) and timed.frame is :single(bytes) { bytes == @payload }
 
   // The receiver only replies when it's due to, and no two frames are on the bus at once.
   claim if result is some(timed) and timed.frame is :reply(_) {
@@ -153,6 +125,8 @@ fn Generator.open(edit self) -> TimedFrame {
 
 // The gap is idle time on the bus, so the piece's own time is added to it.
 fn Generator.send_piece(edit self, gap: Micros) -> TimedFrame {
+  proved require @sent > 0
+
   time = if @last_piece is some(last) {
     max(@earliest, last + gap + @frame_time)
   } else {
@@ -171,7 +145,7 @@ fn Generator.send_piece(edit self, gap: Micros) -> TimedFrame {
 }
 
 fn Generator.reply(edit self) -> TimedFrame {
-  proved require @sent > 0
+  proved require @sent > 0 and not has_room(@history)
 
   (reply, hold) = match @profile.answer(@replies) {
     :grant(grant) => (Reply.proceed(grant), 0)

@@ -1,0 +1,89 @@
+// The agreement between a sender and a receiver, as the generator's and the checker's claims state
+// it. None of this is compiled, and it uses none of the code that it judges.
+//
+// `frames` are those of one message so far, from both sides.
+
+import ./frame { Grant, TimedFrame, listed_gap, required_gap }
+
+// The length that the first frame gave.
+pub spec fn announced(frames: [TimedFrame]) -> Int {
+  if frames.first()?.frame is some(:first(length, _)) { length } else { 0 }
+}
+
+pub spec fn carried(frames: [TimedFrame]) -> [u8] {
+  last = frames.last() else return []
+  earlier = carried(frames[..frames.size - 1])
+  match last.frame {
+    :single(bytes) | :first(_, bytes) | :piece(_, bytes) => earlier + bytes
+    :reply(_) => earlier
+  }
+}
+
+pub spec fn bytes_missing(frames: [TimedFrame]) -> Int { announced(frames) - carried(frames).size }
+
+pub spec fn piece_count(frames: [TimedFrame]) -> Int {
+  frames.count(timed => timed.frame is :piece(_, _))
+}
+
+pub spec fn due_number(frames: [TimedFrame]) -> Int { (piece_count(frames) + 1) % 16 }
+
+pub spec fn latest_grant(frames: [TimedFrame]) -> Grant? {
+  last = frames.last() else return none
+  if last.frame is :reply(:proceed(grant)) {
+    grant
+  } else {
+    latest_grant(frames[..frames.size - 1])
+  }
+}
+
+pub spec fn pieces_since_grant(frames: [TimedFrame]) -> Int {
+  last = frames.last() else return 0
+  match last.frame {
+    :reply(:proceed(_)) => 0
+    :piece(_, _) => pieces_since_grant(frames[..frames.size - 1]) + 1
+    else => pieces_since_grant(frames[..frames.size - 1])
+  }
+}
+
+pub spec fn last_piece_time(frames: [TimedFrame]) -> Int? {
+  last = frames.last() else return none
+  if last.frame is :piece(_, _) { last.time } else { last_piece_time(frames[..frames.size - 1]) }
+}
+
+// Whether it's the sender's turn. If not, a reply is due.
+pub spec fn has_room(frames: [TimedFrame]) -> Bool {
+  latest_grant(frames) is some(grant)
+    and (grant.block_size == 0 or pieces_since_grant(frames) < grant.block_size)
+}
+
+pub spec fn latest_gap(frames: [TimedFrame]) -> Int {
+  if latest_grant(frames) is some(grant) { required_gap(grant) } else { 0 }
+}
+
+// Whether a piece at this time is at least the latest gap after the one before.
+pub spec fn keeps_gap(frames: [TimedFrame], time: Int) -> Bool {
+  previous = last_piece_time(frames) else return true
+  time - previous >= latest_gap(frames)
+}
+
+// Whether the side whose turn it is has run out of time. The sender has the gap on top.
+pub spec fn is_overdue(frames: [TimedFrame], now: Int, timeout: Int) -> Bool {
+  frames.last() is some(last)
+    and now > last.time + timeout + if has_room(frames) { latest_gap(frames) } else { 0 }
+}
+
+// The whole agreement: whether this may be the next frame. Between messages, `frames` is empty.
+pub spec fn allows(frames: [TimedFrame], next: TimedFrame, timeout: Int, tolerance: Int) -> Bool {
+  if frames.is_empty() { return next.frame is :single(_) | :first(_, _) }
+
+  not is_overdue(frames, next.time, timeout) and match next.frame {
+    :single(_) | :first(_, _) => false
+    :piece(number, bytes) => has_room(frames)
+      and keeps_gap(frames, next.time + tolerance)
+      and number == due_number(frames)
+      and bytes.size >= min(7, bytes_missing(frames))
+    :reply(:proceed(grant)) => not has_room(frames) and listed_gap(grant.gap_code) is not none
+    :reply(:wait) => not has_room(frames)
+    :reply(:overflow) => not has_room(frames) and piece_count(frames) == 0
+  }
+}
