@@ -4,13 +4,13 @@
 // is a test of the other.
 
 import ./agreement {
-  allows, announced, carried, due_number, has_room, keeps_gap, last_piece_time, latest_grant,
-  piece_count, pieces_since_grant,
+  allows, announced, carried, due_number, has_room, keeps_gap, last_piece_time, latest_gap,
+  latest_grant, piece_count, pieces_since_grant,
 }
 import ./frame {
   Frame, Grant, Micros, Reply, TimedFrame, capacity, first_capacity, max_length, standard_timeout,
 }
-import ./profile { Profile }
+import ./profile { Answer, Profile }
 
 pub type Payload = List<u8> where 1 <= it.size <= max_length
 
@@ -31,7 +31,7 @@ pub type Generator {
   pub readonly history: ProofOnly<List<TimedFrame>> = proof_only([]),  // The frames so far.
 }
   claim @sent <= @payload.size and carried(@history) == @payload[..@sent]
-  claim @pieces == piece_count(@history)
+  claim @pieces == piece_count(@history) and @replies == reply_count(@history)
   claim if @grant is none { not has_room(@history) }
   claim if @grant is not none {
     @grant == latest_grant(@history) and @pieces_in_block == pieces_since_grant(@history)
@@ -45,19 +45,30 @@ pub type Generator {
     @earliest - last.time <= if has_room(@history) { @frame_time } else { standard_timeout }
   }
 
+spec fn reply_count(frames: [TimedFrame]) -> Int { frames.count(timed => timed.frame is :reply(_)) }
+
+// The profile's answers come in order, and the last one repeats.
+spec fn due_answer(profile: Profile, frames: [TimedFrame]) -> Answer {
+  given = reply_count(frames)
+  if given < profile.opening.size { profile.opening[given] } else { :grant(profile.last) }
+}
+
 pub fn Generator.new(
   take payload: Payload,
   take profile: Profile,
   start: Micros,
   frame_time: FrameTime,
 ) -> Generator {
+  claim result.payload == payload and result.profile == profile and result.history.is_empty()
+  claim result.earliest == start and result.frame_time == frame_time
+
   Generator { payload, profile, frame_time, earliest: start }
 }
 
 pub fn Generator.next(edit self) -> TimedFrame? {
   spec before = old @history
   claim @history == if result is some(timed) { before + [timed] } else { before }
-  claim @payload == old @payload and @frame_time == old @frame_time
+  claim @payload == old @payload and @profile == old @profile and @frame_time == old @frame_time
 
   // Every piece respects the latest block size and minimum gap, and has the next number.
   claim if result is some(timed) and timed.frame is :piece(number, _) {
@@ -82,6 +93,27 @@ pub fn Generator.next(edit self) -> TimedFrame? {
 
   claim if result is some(timed) and before.last() is some(last) {
     timed.time >= last.time + @frame_time
+  }
+
+  // Each reply is the profile's next answer, and a wait is held for as long as the profile says.
+  claim if result is some(timed) and timed.frame is :reply(reply) {
+    match due_answer(@profile, before) {
+      :grant(grant) => reply == :proceed(grant) and @earliest == timed.time + @frame_time
+      :wait(hold) => reply is :wait and @earliest == timed.time + max(hold, @frame_time)
+    }
+  }
+
+  // No frame dawdles: only a piece can be later than it might have been, and just by its gap.
+  claim if result is some(timed) {
+    if timed.frame is :piece(_, _) and last_piece_time(before) is some(previous) {
+      timed.time == max(old @earliest, previous + latest_gap(before) + @frame_time)
+    } else {
+      timed.time == old @earliest
+    }
+  }
+
+  claim if result is some(timed) and timed.frame is not :reply(_) {
+    @earliest == timed.time + @frame_time
   }
 
   // The frames end just when they have carried the payload, whose true length they announced.
