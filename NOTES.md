@@ -10,6 +10,10 @@
   standard tells a sender to ignore it, so it is the receiver's fault and binds nobody.
 - **How long may a side stay silent?** The brief gives no limit, but a stalled transfer has to be
   somebody's fault. The default is the standard's one second.
+- **Which message is a reply for, if it crosses a new one?** A reply doesn't say. Here the first one
+  to come is taken to be the one that was owed. So after a sender's fault, a receiver can still be
+  blamed too: if it lags by a whole message, or if it refuses an old message and then takes the
+  pieces of a new one that the sender should have given up.
 
 ## Rules that must always hold
 1. A skipped piece number abandons that message. It is never reported as delivered.
@@ -35,6 +39,8 @@
 - Once a sender has sent a piece without permission, sent a malformed frame or restarted a message,
   the receiver isn't blamed for when it replies to that message. It still has to answer a first frame
   that no piece has followed.
+- If the sender goes on while a reply may be owed, that reply can still come within the timeout.
+  Until one does, a reply with no message is nobody's fault, and a new message counts as restarted.
 - A reserved gap binds the sender to 127 ms.
 - Padding may have any value, or be absent.
 - A CAN FD frame of a checked pair, a time that runs backward within one direction of a pair, or a

@@ -59,7 +59,7 @@ pub fn Bench.observe(edit self, line: Size, entry: Entry) -> Observation? {
   @end = max(@end, entry.time)
   route = try route_of(@pairing, entry)
   at = Stamp { line, time: entry.time }
-  edit track = @tracks.get_or_insert(route, Track { channel: :unseen, latest: @start })
+  edit track = @tracks.get_or_insert(route, Track { channel: Channel(), latest: @start })
   findings = track.observe(at, entry.content, @limits)
   Observation { at, route, findings }
 }

@@ -19,6 +19,12 @@ pub data Transfer {
   // The sender has done something after which nobody can say when a reply is due. From then on,
   // the receiver isn't blamed for when it replies.
   is_out_of_step: Bool = false,
+  has_run_ahead: Bool = false,  // The sender has sent a piece without permission.
+}
+
+// Once the sender has run ahead, the receiver may count a block from an earlier piece than we do.
+fn Transfer.may_owe_reply(self) -> Bool {
+  @pacing.awaits_reply() or (@has_run_ahead and @pacing.allowance is :pieces(_))
 }
 
 fn Transfer.progress(self) -> Progress {
@@ -39,7 +45,7 @@ fn Transfer.stall_fault(self) -> Fault? {
 
 pub type Unfinished = Transfer where not it.assembly.is_complete()
 
-pub type Channel =
+pub type Stage =
   // The log has only just begun, perhaps in the middle of a message.
   | unseen
   | idle
@@ -47,8 +53,21 @@ pub type Channel =
   // A message has gone wrong. What's left of it may still arrive, and isn't a new fault.
   | draining
 
+pub type Channel {
+  pub readonly stage: Stage = :unseen,
+  // When the sender last went on without waiting for a reply, if no reply has come since.
+  pub readonly unanswered: Micros? = none,
+}
+
+pub fn Channel.new() -> Channel { Channel {} }
+
+// Whether a reply to an earlier message may still be on its way.
+fn Channel.expects_old_reply(self, now: Micros, limits: Limits) -> Bool {
+  @unanswered is some(since) and now - since <= limits.timeout
+}
+
 spec fn assembly_of(channel: Channel) -> Assembly? {
-  if channel is :receiving(transfer) { transfer.assembly } else { none }
+  if channel.stage is :receiving(transfer) { transfer.assembly } else { none }
 }
 
 spec fn delivers(findings: [Finding]) -> Bool {
@@ -104,15 +123,15 @@ spec fn takes_piece(
 pub fn Channel.advance(edit self, from: Micros, now: Micros, limits: Limits) -> List<Finding> {
   claim adds_nothing(old self, self, result)
 
-  :receiving(transfer) = self else {
-    if now - from > limits.timeout { self = :idle }
+  :receiving(transfer) = @stage else {
+    if now - from > limits.timeout { @stage = :idle }
     return []
   }
 
   if not transfer.is_stalled(now, limits) { return [] }
   progress = transfer.progress()
   if transfer.stall_fault() is some(fault) { return @abandon(progress, fault) }
-  self = :draining
+  @stage = :draining
   [:abandoned(progress)]
 }
 
@@ -135,11 +154,20 @@ pub fn Channel.observe(edit self, at: Stamp, frame: Frame, limits: Limits) -> Li
   }
 
   // A new message never silently takes the place of another.
-  claim if old self is :receiving(_) and frame is :single(_) | :first(_, _) { reports_loss(result) }
+  claim if old @stage is :receiving(_) and frame is :single(_) | :first(_, _) {
+    reports_loss(result)
+  }
 
   // Neither side is blamed for a frame that the other sent.
   claim every found in result {
     if found is :fault(fault) { (blame(fault) == :receiver) == (frame is :reply(_)) }
+  }
+
+  expects_old_reply = @expects_old_reply(at.time, limits)
+  if frame is :reply(_) {
+    @unanswered = none
+  } else if @stage is :receiving(transfer) and transfer.may_owe_reply() {
+    @unanswered = at.time
   }
 
   match frame {
@@ -149,22 +177,23 @@ pub fn Channel.observe(edit self, at: Stamp, frame: Frame, limits: Limits) -> Li
     }
     :first(length, bytes) => {
       // A reply to the interrupted message may already be on its way.
-      is_out_of_step = self is :receiving(_)
+      is_out_of_step = @stage is :receiving(_) or expects_old_reply
       findings = @interrupt()
       assembly = Assembly(length, bytes)
-      self = :receiving(Transfer { first_line: at.line, last_step: at, assembly, is_out_of_step })
+      @stage = :receiving(Transfer { first_line: at.line, last_step: at, assembly, is_out_of_step })
       findings
     }
-    :piece(number, bytes) => match replace(edit self, :draining) {
+    :piece(number, bytes) => match replace(edit @stage, :draining) {
       :unseen => [:missed_start]
       :idle => [:fault(:stray_piece)]
       :draining => []
       :receiving(transfer) => @add_piece(transfer, at, number, bytes, limits)
     }
-    :reply(reply) => match replace(edit self, :draining) {
+    :reply(reply) => match replace(edit @stage, :draining) {
       :unseen => [:missed_start]
+      :idle if expects_old_reply => []
       :idle => {
-        self = :idle
+        @stage = :idle
         [:fault(:stray_reply)]
       }
       :draining => []
@@ -179,32 +208,32 @@ pub fn Channel.observe_defect(edit self, defect: Defect) -> List<Finding> {
   claim adds_nothing(old self, self, result)
 
   fault = Fault.malformed(defect)
-  if edit self is :receiving(transfer) {
+  if edit @stage is :receiving(transfer) {
     if defect is :unknown_status and transfer.pacing.awaits_reply() {
       return @abandon(transfer.progress(), fault)
     }
 
     if not defect.is_reply { transfer.is_out_of_step = true }
   } else if not defect.is_reply {
-    self = :draining
+    @stage = :draining
   }
 
   [:fault(fault)]
 }
 
 pub fn Channel.finish(self) -> List<Finding> {
-  if self is :receiving(transfer) { [:cut_off(transfer.progress())] } else { [] }
+  if @stage is :receiving(transfer) { [:cut_off(transfer.progress())] } else { [] }
 }
 
 // Makes way for a new message.
 fn Channel.interrupt(edit self) -> List<Finding> {
-  if self is :receiving(transfer) { return @abandon(transfer.progress(), :interrupted) }
-  self = :idle
+  if @stage is :receiving(transfer) { return @abandon(transfer.progress(), :interrupted) }
+  @stage = :idle
   []
 }
 
 fn Channel.abandon(edit self, progress: Progress, fault: Fault) -> List<Finding> {
-  self = :draining
+  @stage = :draining
   [:fault(fault), :abandoned(progress)]
 }
 
@@ -221,6 +250,7 @@ fn Channel.add_piece(
   if transfer.pacing.awaits_reply() {
     findings.push(:fault(:no_permission(number)))
     transfer.is_out_of_step = true
+    transfer.has_run_ahead = true
   }
 
   if transfer.pacing.short_gap(at.time, limits.tolerance) is some(elapsed) {
@@ -234,10 +264,10 @@ fn Channel.add_piece(
   }
 
   if transfer.assembly.is_complete() {
-    self = if transfer.is_out_of_step { :draining } else { :idle }
+    @stage = if transfer.is_out_of_step { :draining } else { :idle }
     findings.push(:delivered(transfer.first_line, transfer.assembly.into_payload()))
   } else {
-    self = :receiving(transfer)
+    @stage = :receiving(transfer)
   }
 
   findings
@@ -250,7 +280,7 @@ fn Channel.add_reply(
   reply: Reply,
 ) -> List<Finding> {
   if not transfer.pacing.awaits_reply() and not transfer.is_out_of_step {
-    self = :receiving(transfer)
+    @stage = :receiving(transfer)
     return [:fault(:reply_in_block)]
   }
 
@@ -265,7 +295,7 @@ fn Channel.add_reply(
   }
 
   transfer.last_step = at
-  self = :receiving(transfer)
+  @stage = :receiving(transfer)
   findings
 }
 
@@ -275,6 +305,6 @@ fn Channel.refuse(edit self, transfer: Transfer) -> List<Finding> {
     return @abandon(transfer.progress(), :late_refusal)
   }
 
-  self = if transfer.is_out_of_step { :draining } else { :idle }
+  @stage = if transfer.is_out_of_step { :draining } else { :idle }
   [:refused(transfer.progress())]
 }

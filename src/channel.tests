@@ -6,7 +6,7 @@ const limits = Limits { timeout: 1_000_000, tolerance: 0 }
 // Each word is a frame in hex, on a line of its own and 1 ms after the one before, or a pause such
 // as +500, which adds that many microseconds.
 fn findings_of(script: Str) -> List<Finding> {
-  var channel = Channel.unseen, findings = List<Finding>(), at = Stamp { line: 0, time: 0 }, now = 0
+  var channel = Channel(), findings = List<Finding>(), at = Stamp { line: 0, time: 0 }, now = 0
   for word in script.words() {
     if word.strip_prefix("+") is some(pause) {
       now += pause.to_int() else panic("not a pause")
@@ -120,6 +120,28 @@ test "a receiver isn't blamed for replies that the sender put out of step" {
     == [:fault(:interrupted), :abandoned(after(6)), whole(2)]
   expect findings_of("{first} {one} {overflow} {two}")
     == [:fault(:no_permission(1)), :refused(after(13))]
+}
+
+test "nor for one that the sender didn't wait for, if it comes after a new message" {
+  (ahead, single) = ("{first} {one} {two} {three}", Finding.delivered(5, [0x3E]))
+  faults = List.filled_by(3, i => Finding.fault(:no_permission(i + 1)))
+  expect findings_of("{ahead} 013E {go}") == faults + [whole(1), single]
+  expect findings_of("{ahead} {first} {go} {go} {one} {two} {three}")
+    == faults + [whole(1), whole(5)]
+  expect findings_of("{first} 013E 013E {go}").last() == :delivered(3, [0x3E])
+
+  // This receiver counted its block from the piece that ran ahead.
+  expect findings_of("{first} {one} {go_two} {two} {three} 013E {go_two}")
+    == [:fault(:no_permission(1)), whole(1), :delivered(6, [0x3E])]
+}
+
+test "that excuse ends when the reply comes, or with the timeout" {
+  ahead = "{first} {one} {two} {three}"
+  expect findings_of("{ahead} 013E +998000 {go}").last() == :delivered(5, [0x3E])
+  expect findings_of("{ahead} 013E +998001 {go}").last() == :fault(:stray_reply)
+  expect findings_of("{ahead} {go} 013E {go}").last() == :fault(:stray_reply)
+  expect findings_of("{first} {one} {go} {two} {three} {first} {go} {go} {one} {two} {three}")
+    == [:fault(:no_permission(1)), whole(1), :fault(:reply_in_block), whole(6)]
 }
 
 test "each piece keeps the gap of the latest reply, even across a reply" {
