@@ -1,8 +1,12 @@
 // Follows the messages that one sender sends to one receiver.
 
+import ./agreement {
+  announced, carried, has_room, last_piece_time, latest_gap, latest_grant, piece_count,
+  pieces_since_grant,
+}
 import ./assembly { Assembly }
 import ./finding { Fault, Finding, Progress, Stamp, blame }
-import ./frame { Chunk, Defect, Frame, Micros, PieceNumber, Reply }
+import ./frame { Chunk, Defect, Frame, Micros, PieceNumber, Reply, TimedFrame }
 import ./pacing { Pacing }
 
 pub data Limits {
@@ -11,7 +15,7 @@ pub data Limits {
 }
 
 // A long message that's under way.
-pub data Transfer {
+pub type Transfer {
   first_line: Size,
   last_step: Stamp,  // The latest frame that wasn't ignored, which starts the timeout.
   assembly: Assembly,
@@ -19,8 +23,21 @@ pub data Transfer {
   // The sender has done something after which nobody can say when a reply is due. From then on,
   // the receiver isn't blamed for when it replies.
   is_out_of_step: Bool = false,
-  has_run_ahead: Bool = false,  // The sender has sent a piece without permission.
+  has_run_ahead: Bool = false,          // The sender has sent a piece without permission.
+  frames: ProofOnly<List<TimedFrame>>,  // Those that weren't ignored.
 }
+  // All that the checker keeps is what someone who had watched the frames would work out.
+  claim @frames.last() is some(last) and last.time == @last_step.time
+  claim @assembly.length == announced(@frames) and @assembly.pieces == piece_count(@frames)
+  claim @assembly.is_complete() or @assembly.payload == carried(@frames)
+  claim @pacing.gap == latest_gap(@frames) and @pacing.last_piece == last_piece_time(@frames)
+  claim match @pacing.allowance {
+    :nothing => not has_room(@frames)
+    :pieces(left) => latest_grant(@frames) is some(grant)
+      and grant.block_size > 0
+      and left == grant.block_size - pieces_since_grant(@frames)
+    :all_the_rest => latest_grant(@frames) is some(grant) and grant.block_size == 0
+  }
 
 // Once the sender has run ahead, the receiver may count a block from an earlier piece than we do.
 fn Transfer.may_owe_reply(self) -> Bool {
@@ -179,8 +196,14 @@ pub fn Channel.observe(edit self, at: Stamp, frame: Frame, limits: Limits) -> Li
       // A reply to the interrupted message may already be on its way.
       is_out_of_step = @stage is :receiving(_) or expects_old_reply
       findings = @interrupt()
-      assembly = Assembly(length, bytes)
-      @stage = :receiving(Transfer { first_line: at.line, last_step: at, assembly, is_out_of_step })
+      @stage = :receiving(Transfer {
+        first_line: at.line,
+        last_step: at,
+        assembly: Assembly(length, bytes),
+        is_out_of_step,
+        frames: proof_only([TimedFrame { time: at.time, frame }]),
+      })
+
       findings
     }
     :piece(number, bytes) => match replace(edit @stage, :draining) {
@@ -257,11 +280,14 @@ fn Channel.add_piece(
     findings.push(:fault(:too_soon(number, elapsed, transfer.pacing.gap)))
   }
 
-  transfer.last_step = at
-  transfer.pacing.count_piece(at.time)
   transfer.assembly.add(number, bytes) catch misfit {
     return findings + @abandon(transfer.progress(), :misfit(misfit))
   }
+
+  transfer.last_step = at
+  transfer.pacing.count_piece(at.time)
+  transfer.frames =
+    proof_only(transfer.frames + [TimedFrame { time: at.time, frame: :piece(number, bytes) }])
 
   if transfer.assembly.is_complete() {
     @stage = if transfer.is_out_of_step { :draining } else { :idle }
@@ -295,6 +321,9 @@ fn Channel.add_reply(
   }
 
   transfer.last_step = at
+  transfer.frames =
+    proof_only(transfer.frames + [TimedFrame { time: at.time, frame: :reply(reply) }])
+
   @stage = :receiving(transfer)
   findings
 }
