@@ -7,6 +7,7 @@ import ./agreement {
 import ./assembly { Assembly }
 import ./finding { Fault, Finding, Progress, Stamp, blame }
 import ./frame { Chunk, Defect, Frame, Micros, PieceNumber, Reply, TimedFrame }
+import ./judgment { Message, Scene, Watch, lists }
 import ./pacing { Pacing }
 
 pub data Limits {
@@ -76,7 +77,28 @@ pub type Channel {
   pub readonly unanswered: Micros? = none,
 }
 
-pub fn Channel.new() -> Channel { Channel {} }
+pub spec fn Channel.watch(self) -> Watch {
+  scene: Scene = match @stage {
+    :unseen => :unseen
+    :idle => :idle
+    :draining => :draining
+    :receiving(transfer) => :open(Message {
+      first_line: transfer.first_line,
+      last_step: transfer.last_step,
+      frames: transfer.frames,
+      is_out_of_step: transfer.is_out_of_step,
+      has_run_ahead: transfer.has_run_ahead,
+    })
+  }
+
+  Watch { scene, unanswered: @unanswered }
+}
+
+pub fn Channel.new() -> Channel {
+  claim result.watch() == Watch {}
+
+  Channel {}
+}
 
 // Whether a reply to an earlier message may still be on its way.
 fn Channel.expects_old_reply(self, now: Micros, limits: Limits) -> Bool {
@@ -138,7 +160,12 @@ spec fn takes_piece(
 // Lets time pass, from the channel's latest frame or else from the start of the log. Call this
 // before each frame, and before `finish`.
 pub fn Channel.advance(edit self, from: Micros, now: Micros, limits: Limits) -> List<Finding> {
+  spec before = (old self).watch()
   claim adds_nothing(old self, self, result)
+  claim @watch() == before.after_silence(from, now, limits.timeout)
+  claim every found: Finding {
+    lists(result, found, before.silence_shows(now, limits.timeout, found))
+  }
 
   :receiving(transfer) = @stage else {
     if now - from > limits.timeout { @stage = :idle }
@@ -154,6 +181,12 @@ pub fn Channel.advance(edit self, from: Micros, now: Micros, limits: Limits) -> 
 
 pub fn Channel.observe(edit self, at: Stamp, frame: Frame, limits: Limits) -> List<Finding> {
   require frame.is_well_formed()
+
+  spec watched = (old self).watch()
+  claim @watch() == watched.after_frame(at, frame, limits.timeout)
+  claim every found: Finding {
+    lists(result, found, watched.frame_shows(at, frame, limits, found))
+  }
 
   claim match frame {
     :single(payload) => assembly_of(self) is none and delivers(result) and every found in result {
@@ -228,7 +261,10 @@ pub fn Channel.observe(edit self, at: Stamp, frame: Frame, limits: Limits) -> Li
 // As the standard says, a message carries on past a frame that makes no sense, unless that's the
 // awaited reply and its status is unknown.
 pub fn Channel.observe_defect(edit self, defect: Defect) -> List<Finding> {
+  spec before = (old self).watch()
   claim adds_nothing(old self, self, result)
+  claim @watch() == before.after_defect(defect)
+  claim every found: Finding { lists(result, found, before.defect_shows(defect, found)) }
 
   fault = Fault.malformed(defect)
   if edit @stage is :receiving(transfer) {
@@ -245,6 +281,8 @@ pub fn Channel.observe_defect(edit self, defect: Defect) -> List<Finding> {
 }
 
 pub fn Channel.finish(self) -> List<Finding> {
+  claim every found: Finding { lists(result, found, @watch().end_shows(found)) }
+
   if @stage is :receiving(transfer) { [:cut_off(transfer.progress())] } else { [] }
 }
 

@@ -1,0 +1,209 @@
+// What the checker has to find, as its claims state it: the agreement, and the excuses that
+// NOTES.md gives. None of this is compiled, and it uses none of the code that it judges.
+
+import ./agreement {
+  announced, bytes_missing, carried, due_number, has_room, is_overdue, keeps_gap, last_piece_time,
+  latest_gap, latest_grant, piece_count,
+}
+import ./channel { Limits }
+import ./finding { Fault, Finding, Progress, Stamp }
+import ./frame { Defect, Frame, TimedFrame, listed_gap }
+
+// What someone who watches one direction of a pair has to remember.
+pub spec data Watch { scene: Scene = :unseen, unanswered: Int? = none }
+pub spec type Scene = unseen | idle | draining | open(Message)
+
+pub spec data Message {
+  first_line: Int,
+  last_step: Stamp,
+  frames: List<TimedFrame>,
+  is_out_of_step: Bool,
+  has_run_ahead: Bool,
+}
+
+spec fn Message.has_reached(self, progress: Progress) -> Bool {
+  progress.first_line == @first_line
+    and progress.received == carried(@frames).size
+    and progress.length == announced(@frames)
+}
+
+spec fn Message.fits(self, number: Int, bytes: [u8]) -> Bool {
+  number == due_number(@frames) and bytes.size >= min(7, bytes_missing(@frames))
+}
+
+spec fn Message.heeds_replies(self) -> Bool { not has_room(@frames) or @is_out_of_step }
+
+spec fn Message.may_be_refused(self) -> Bool { piece_count(@frames) == 0 or @is_out_of_step }
+
+spec fn Message.may_owe_reply(self) -> Bool {
+  not has_room(@frames)
+    or (@has_run_ahead and latest_grant(@frames) is some(grant) and grant.block_size > 0)
+}
+
+spec fn Watch.expects_old_reply(self, now: Int, timeout: Int) -> Bool {
+  @unanswered is some(since) and now <= since + timeout
+}
+
+// A finding is listed once if it's shown, and otherwise not at all.
+pub spec fn lists(findings: [Finding], found: Finding, is_shown: Bool) -> Bool {
+  findings.count_of(found) == if is_shown { 1 } else { 0 }
+}
+
+// Each `shows` function says just when something is a finding.
+
+pub spec fn Watch.silence_shows(self, now: Int, timeout: Int, found: Finding) -> Bool {
+  :open(message) = @scene else return false
+  is_overdue(message.frames, now, timeout) and match found {
+    :fault(:no_piece(since)) => since == message.last_step and has_room(message.frames)
+    :fault(:no_reply(since)) => since == message.last_step
+      and not has_room(message.frames)
+      and (not message.is_out_of_step or piece_count(message.frames) == 0)
+    :abandoned(progress) => message.has_reached(progress)
+    else => false
+  }
+}
+
+pub spec fn Watch.frame_shows(
+  self,
+  at: Stamp,
+  frame: Frame,
+  limits: Limits,
+  found: Finding,
+) -> Bool {
+  if frame is :single(bytes) and found is :delivered(first_line, payload) {
+    return first_line == at.line and payload == bytes
+  }
+
+  match @scene {
+    :unseen => found is :missed_start and frame is :piece(_, _) | :reply(_)
+    :idle => match found {
+      :fault(:stray_piece) => frame is :piece(_, _)
+      :fault(:stray_reply) => frame is :reply(_) and not @expects_old_reply(at.time, limits.timeout)
+      else => false
+    }
+    :draining => false
+    :open(message) => match found {
+      :fault(fault) => message.is_fault(at.time, frame, limits.tolerance, fault)
+      :delivered(first_line, payload) => frame is :piece(number, bytes)
+        and message.fits(number, bytes)
+        and bytes_missing(message.frames) <= 7
+        and first_line == message.first_line
+        and payload == carried(message.frames) + bytes.first_items(bytes_missing(message.frames))
+      :abandoned(progress) => message.has_reached(progress) and match frame {
+        :single(_) | :first(_, _) => true
+        :piece(number, bytes) => not message.fits(number, bytes)
+        :reply(_) => message.is_fault(at.time, frame, limits.tolerance, :late_refusal)
+      }
+      :refused(progress) => message.has_reached(progress)
+        and frame is :reply(:overflow)
+        and message.heeds_replies()
+        and message.may_be_refused()
+      :cut_off(_) | :missed_start => false
+    }
+  }
+}
+
+spec fn Message.is_fault(self, time: Int, frame: Frame, tolerance: Int, fault: Fault) -> Bool {
+  match (frame, fault) {
+    (:single(_) | :first(_, _), :interrupted) => true
+    (:piece(number, _), :no_permission(named)) => named == number and not has_room(@frames)
+    (:piece(number, _), :too_soon(named, elapsed, gap)) => named == number
+      and not keeps_gap(@frames, time + tolerance)
+      and last_piece_time(@frames) == time - elapsed
+      and gap == latest_gap(@frames)
+    (:piece(number, _), :misfit(:wrong_number(due, named))) =>
+      named == number and due == due_number(@frames) and number != due
+    (:piece(number, bytes), :misfit(:short(needed))) => number == due_number(@frames)
+      and needed == min(7, bytes_missing(@frames))
+      and bytes.size < needed
+    (:reply(_), :reply_in_block) => not @heeds_replies()
+    (:reply(:proceed(grant)), :reserved_gap(code)) =>
+      code == grant.gap_code and listed_gap(code) is none and @heeds_replies()
+    (:reply(:overflow), :late_refusal) => @heeds_replies() and not @may_be_refused()
+    else => false
+  }
+}
+
+pub spec fn Watch.defect_shows(self, defect: Defect, found: Finding) -> Bool {
+  match found {
+    :fault(:malformed(named)) => named == defect
+    :abandoned(progress) => @scene is :open(message)
+      and message.has_reached(progress)
+      and defect is :unknown_status
+      and not has_room(message.frames)
+    else => false
+  }
+}
+
+pub spec fn Watch.end_shows(self, found: Finding) -> Bool {
+  @scene is :open(message) and found is :cut_off(progress) and message.has_reached(progress)
+}
+
+// Each `after` function says what's remembered next.
+
+pub spec fn Watch.after_silence(self, from: Int, now: Int, timeout: Int) -> Watch {
+  if @scene is :open(message) {
+    if is_overdue(message.frames, now, timeout) { Watch { ..self, scene: :draining } } else { self }
+  } else if now > from + timeout {
+    Watch { ..self, scene: :idle }
+  } else {
+    self
+  }
+}
+
+pub spec fn Watch.after_frame(self, at: Stamp, frame: Frame, timeout: Int) -> Watch {
+  expects_old_reply = @expects_old_reply(at.time, timeout)
+  scene: Scene = match (@scene, frame) {
+    (_, :first(_, _)) => :open(Message {
+      first_line: at.line,
+      last_step: at,
+      frames: [TimedFrame { time: at.time, frame }],
+      is_out_of_step: @scene is :open(_) or expects_old_reply,
+      has_run_ahead: false,
+    })
+    (:open(message), _) => message.after(at, frame)
+    (_, :single(_)) => :idle
+    (:idle, :reply(_)) if not expects_old_reply => :idle
+    else => :draining
+  }
+
+  if frame is :reply(_) { return Watch { scene, unanswered: none } }
+  if @scene is :open(message) and message.may_owe_reply() {
+    return Watch { scene, unanswered: at.time }
+  }
+
+  Watch { ..self, scene }
+}
+
+spec fn Message.after(self, at: Stamp, frame: Frame) -> Scene {
+  runs_ahead = frame is :piece(_, _) and not has_room(@frames)
+  longer = Message {
+    first_line: @first_line,
+    last_step: at,
+    frames: @frames + [TimedFrame { time: at.time, frame }],
+    is_out_of_step: @is_out_of_step or runs_ahead,
+    has_run_ahead: @has_run_ahead or runs_ahead,
+  }
+
+  ended: Scene = if longer.is_out_of_step { :draining } else { :idle }
+  match frame {
+    :piece(number, bytes) if @fits(number, bytes) => {
+      if bytes_missing(@frames) > 7 { :open(longer) } else { ended }
+    }
+    :reply(_) if not @heeds_replies() => :open(self)
+    :reply(:proceed(_) | :wait) => :open(longer)
+    :reply(:overflow) if @may_be_refused() => ended
+    else => :draining
+  }
+}
+
+pub spec fn Watch.after_defect(self, defect: Defect) -> Watch {
+  scene: Scene = match @scene {
+    :open(message) if defect is :unknown_status and not has_room(message.frames) => :draining
+    _ if defect.is_reply => @scene
+    :open(message) => :open(Message { ..message, is_out_of_step: true })
+    else => :draining
+  }
+
+  Watch { ..self, scene }
+}
