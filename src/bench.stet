@@ -5,6 +5,7 @@ import ./candump { BusName, Content, Entry }
 import ./channel { Channel, Limits }
 import ./finding { Finding, Stamp }
 import ./frame { Micros }
+import ./judgment { Watch, lists }
 
 pub data Route { bus: BusName, pair: Pair }
 
@@ -28,7 +29,31 @@ pub type Bench {
   end: Micros = 0,
 }
 
-pub fn Bench.new(pairing: Pairing, limits: Limits) -> Bench { Bench { pairing, limits } }
+pub fn Bench.new(pairing: Pairing, limits: Limits) -> Bench {
+  claim identical(result.pairing, pairing) and result.limits == limits and result.tracks.is_empty()
+  claim result.start == Int.max_value() and result.end == 0
+
+  Bench { pairing, limits }
+}
+
+spec fn Bench.watch(self, route: Route) -> Watch {
+  if @tracks.get(route) is some(track) { track.channel.watch() } else { Watch {} }
+}
+
+// The time of the route's latest frame, or else of the log's start.
+spec fn Bench.quiet_since(self, route: Route, now: Int) -> Int {
+  if @tracks.get(route) is some(track) { track.latest } else { min(@start, now) }
+}
+
+// A reply is about the messages that its partner sends. Any other frame is part of its own.
+spec fn belongs_to(pairing: Pairing, entry: Entry, route: Route) -> Bool {
+  route.bus == entry.bus
+    and if entry.content is :classic([0x30..=0x3F, ..]) {
+      route.pair.receiver == entry.id and pairing.partner(entry.id) == route.pair.sender
+    } else {
+      route.pair.sender == entry.id and pairing.partner(entry.id) == route.pair.receiver
+    }
+}
 
 // A reply travels the opposite way to the message that it's about.
 fn route_of(pairing: Pairing, entry: Entry) -> Route? {
@@ -55,6 +80,36 @@ pub fn Bench.observe(edit self, line: Size, entry: Entry) -> Observation? {
 
   claim if succeeds { (result is none) == (@pairing.partner(entry.id) is none) }
 
+  // It reports just what the frame shows, and remembers just what it should. Both depend on nothing
+  // but the route's own past, and the time at which the log began.
+  spec before = old self
+  claim if succeeds and result is some(seen) {
+    belongs_to(before.pairing, entry, seen.route) and seen.at == Stamp { line, time: entry.time }
+  }
+
+  claim if succeeds and result is some(seen) {
+    watch = before.watch(seen.route)
+    from = before.quiet_since(seen.route, entry.time)
+    at = Stamp { line, time: entry.time }
+    entry.content is :classic(data)
+      and @watch(seen.route) == watch.after(from, at, data, @limits.timeout)
+      and @tracks.get(seen.route)?.latest == entry.time
+      and every found: Finding {
+        lists(seen.findings, found, watch.shows(from, at, data, @limits, found))
+      }
+  }
+
+  // It gives up on a log for these two reasons, and no other.
+  claim every route: Route {
+    if belongs_to(before.pairing, entry, route) {
+      fails == (entry.content is :can_fd or entry.time < before.quiet_since(route, entry.time))
+    }
+  }
+
+  claim if before.pairing.partner(entry.id) is none { succeeds }
+  claim identical(@pairing, before.pairing) and @limits == before.limits
+  claim @start == min(before.start, entry.time) and @end == max(before.end, entry.time)
+
   @start = min(@start, entry.time)
   @end = max(@end, entry.time)
   route = try route_of(@pairing, entry)
@@ -74,7 +129,18 @@ fn Track.observe(edit self, at: Stamp, content: Content, limits: Limits) -> List
   overdue + @channel.observe(at, decoded, limits)
 }
 
+spec fn Bench.closes(self, seen: Observation) -> Bool {
+  seen.at is none and every found: Finding {
+    lists(seen.findings, found, @watch(seen.route).end_shows(@end, @limits.timeout, found))
+  }
+}
+
 pub fn Bench.finish(take self) -> List<Observation> {
+  // Each route is heard from once, with just what the end of the log shows of it.
+  spec before = old self
+  claim result.map(seen => seen.route) == before.tracks.keys()
+  claim every seen in result { before.closes(seen) }
+
   var observations = List<Observation>()
   for route, edit track in @tracks {
     overdue = track.channel.advance(track.latest, @end, @limits)

@@ -281,7 +281,7 @@ pub fn Channel.observe_defect(edit self, defect: Defect) -> List<Finding> {
 }
 
 pub fn Channel.finish(self) -> List<Finding> {
-  claim every found: Finding { lists(result, found, @watch().end_shows(found)) }
+  claim every found: Finding { lists(result, found, @watch().cut_shows(found)) }
 
   if @stage is :receiving(transfer) { [:cut_off(transfer.progress())] } else { [] }
 }

@@ -1,5 +1,6 @@
 // What the checker has to find, as its claims state it: the agreement, and the excuses that
 // NOTES.md gives. None of this is compiled, and it uses none of the code that it judges.
+// It does call `decode`, which has claims of its own.
 
 import ./agreement {
   announced, bytes_missing, carried, due_number, has_room, is_overdue, keeps_gap, last_piece_time,
@@ -7,7 +8,7 @@ import ./agreement {
 }
 import ./channel { Limits }
 import ./finding { Fault, Finding, Progress, Stamp }
-import ./frame { Defect, Frame, TimedFrame, listed_gap }
+import ./frame { Data, Defect, Frame, TimedFrame, decode, listed_gap }
 
 // What someone who watches one direction of a pair has to remember.
 pub spec data Watch { scene: Scene = :unseen, unanswered: Int? = none }
@@ -50,6 +51,22 @@ pub spec fn lists(findings: [Finding], found: Finding, is_shown: Bool) -> Bool {
 }
 
 // Each `shows` function says just when something is a finding.
+
+// The bytes of a frame show something by the silence before them, which began at `from`, or by what
+// they say.
+pub spec fn Watch.shows(
+  self,
+  from: Int,
+  at: Stamp,
+  data: Data,
+  limits: Limits,
+  found: Finding,
+) -> Bool {
+  if @silence_shows(at.time, limits.timeout, found) { return true }
+  later = @after_silence(from, at.time, limits.timeout)
+  frame = decode(data) catch defect { return later.defect_shows(defect, found) }
+  later.frame_shows(at, frame, limits, found)
+}
 
 pub spec fn Watch.silence_shows(self, now: Int, timeout: Int, found: Finding) -> Bool {
   :open(message) = @scene else return false
@@ -135,11 +152,25 @@ pub spec fn Watch.defect_shows(self, defect: Defect, found: Finding) -> Bool {
   }
 }
 
-pub spec fn Watch.end_shows(self, found: Finding) -> Bool {
+pub spec fn Watch.end_shows(self, end: Int, timeout: Int, found: Finding) -> Bool {
+  if @scene is :open(message) and is_overdue(message.frames, end, timeout) {
+    @silence_shows(end, timeout, found)
+  } else {
+    @cut_shows(found)
+  }
+}
+
+pub spec fn Watch.cut_shows(self, found: Finding) -> Bool {
   @scene is :open(message) and found is :cut_off(progress) and message.has_reached(progress)
 }
 
 // Each `after` function says what's remembered next.
+
+pub spec fn Watch.after(self, from: Int, at: Stamp, data: Data, timeout: Int) -> Watch {
+  later = @after_silence(from, at.time, timeout)
+  frame = decode(data) catch defect { return later.after_defect(defect) }
+  later.after_frame(at, frame, timeout)
+}
 
 pub spec fn Watch.after_silence(self, from: Int, now: Int, timeout: Int) -> Watch {
   if @scene is :open(message) {
