@@ -46,6 +46,8 @@ pub spec fn pieces_since_grant(frames: [TimedFrame]) -> Int {
 }
 
 pub spec fn last_piece_time(frames: [TimedFrame]) -> Int? {
+  claim if result is some(time) { 0 <= time <= Int.max_value() }
+
   last = frames.last() else return none
   if last.frame is :piece(_, _) { last.time } else { last_piece_time(frames[..frames.size - 1]) }
 }

@@ -1,13 +1,14 @@
 // What the checker has to find, as its claims state it: the agreement, and the excuses that
 // NOTES.md gives. None of this is compiled, and it uses none of the code that it judges.
 // It does call `decode`, which has claims of its own.
+part fairness
 
 import ./agreement {
-  announced, bytes_missing, carried, due_number, has_room, is_overdue, keeps_gap, last_piece_time,
-  latest_gap, latest_grant, piece_count,
+  allows, announced, bytes_missing, carried, due_number, has_room, is_overdue, keeps_gap,
+  last_piece_time, latest_gap, latest_grant, piece_count,
 }
 import ./channel { Limits }
-import ./finding { Fault, Finding, Progress, Stamp }
+import ./finding { Fault, Finding, Progress, Side, Stamp, blame }
 import ./frame { Data, Defect, Frame, TimedFrame, decode, listed_gap }
 
 // What someone who watches one direction of a pair has to remember.
@@ -20,7 +21,7 @@ pub spec data Message {
   frames: List<TimedFrame>,
   is_out_of_step: Bool,
   has_run_ahead: Bool,
-}
+} where not frames.is_empty()
 
 spec fn Message.has_reached(self, progress: Progress) -> Bool {
   progress.first_line == @first_line
