@@ -96,6 +96,103 @@ pub proof fn the_end_is_fair(watch: Watch, side: Side, end: Int, timeout: Int) {
   }
 }
 
+// The same, of all the frames of one direction of a pair.
+pub spec data Log { start: Int, limits: Limits, frames: List<(Stamp, Data)> }
+
+spec fn Log.earlier(self) -> Log { Log { ..self, frames: @frames[..max(@frames.size - 1, 0)] } }
+
+spec fn Log.quiet_since(self) -> Int {
+  if @frames.last() is some((at, _)) { at.time } else { @start }
+}
+
+spec fn Log.watch(self) -> Watch {
+  decreases @frames.size
+
+  (at, data) = @frames.last() else return Watch {}
+  before = @earlier()
+  before.watch().after(before.quiet_since(), at, data, @limits.timeout)
+}
+
+// No frame shows a fault, or that a message began before the log.
+spec fn Log.draws_no_complaint(self) -> Bool {
+  decreases @frames.size
+
+  (at, data) = @frames.last() else return true
+  before = @earlier()
+  before.draws_no_complaint()
+    and not before.watch().blames(:sender, before.quiet_since(), at, data, @limits)
+    and not before.watch().blames(:receiver, before.quiet_since(), at, data, @limits)
+    and not before.watch().shows(before.quiet_since(), at, data, @limits, :missed_start)
+}
+
+// The frames of the last message, unless it's whole or was refused.
+spec fn Log.unfinished(self) -> [TimedFrame] {
+  decreases @frames.size
+
+  (at, data) = @frames.last() else return []
+  frame = decode(data) catch _ { return [] }
+  frames = @earlier().unfinished() + [TimedFrame { time: at.time, frame }]
+  if frame is :reply(:overflow) or bytes_missing(frames) <= 0 { [] } else { frames }
+}
+
+spec fn Log.keeps_agreement(self) -> Bool {
+  decreases @frames.size
+
+  (at, data) = @frames.last() else return true
+  @earlier().keeps_agreement() and is_allowed(@earlier().unfinished(), at, data, @limits)
+}
+
+// No correct log draws a complaint, and every other does. So no excuse can hide a log's only fault.
+pub proof fn a_log_is_judged_by_the_agreement(log: Log) {
+  decreases log.frames.size
+  claim log.draws_no_complaint() == log.keeps_agreement()
+  claim if log.keeps_agreement() {
+    log.watch().frames() == log.unfinished() and log.watch().is_untroubled()
+  }
+
+  if log.frames.last() is some((at, data)) {
+    before = log.earlier()
+    a_log_is_judged_by_the_agreement(before)
+    if before.keeps_agreement() {
+      a_frame_is_judged_by_the_agreement(before.watch(), before.quiet_since(), at, data, log.limits)
+    }
+  }
+}
+
+spec fn Watch.is_untroubled(self) -> Bool {
+  (@excuses_nobody() or self == Watch {}) and (@frames().is_empty() or bytes_missing(@frames()) > 0)
+}
+
+proof fn a_frame_is_judged_by_the_agreement(
+  watch: Watch,
+  from: Int,
+  at: Stamp,
+  data: Data,
+  limits: Limits,
+) {
+  require watch.is_untroubled()
+
+  spec is_kept = is_allowed(watch.frames(), at, data, limits)
+  claim is_kept
+    == not (watch.blames(:sender, from, at, data, limits)
+      or watch.blames(:receiver, from, at, data, limits)
+      or watch.shows(from, at, data, limits, :missed_start))
+
+  claim if is_kept and decode(data) returns frame {
+    next = watch.after(from, at, data, limits.timeout)
+    frames = watch.frames() + [TimedFrame { time: at.time, frame }]
+    next.is_untroubled()
+      and next.frames()
+        == if frame is :reply(:overflow) or bytes_missing(frames) <= 0 { [] } else { frames }
+  }
+
+  if not is_kept {
+    fault = watch.breach(at, data, limits)
+    prove watch.shows(from, at, data, limits, :fault(fault))
+      or watch.shows(from, at, data, limits, :missed_start)
+  }
+}
+
 // These two only tell the prover which fault to look for. No claim rests on them.
 
 spec fn Message.lateness(self) -> Fault {
