@@ -5,13 +5,13 @@ import codec
 import io
 import system
 import ./address { Pair, Pairing }
-import ./bench { Bench, Unusable }
+import ./bench { Bench, Observation, Unusable }
 import ./candump { BusName }
 import ./channel { Limits }
 import ./frame { max_length, standard_timeout }
 import ./generator { FrameTime, Generator, Payload }
 import ./profile { Profile }
-import ./report { Tally }
+import ./report { Tally, has_fault, has_loss }
 
 // Checks and generates ISO-TP transfers over eight-byte CAN frames.
 type Command =
@@ -62,7 +62,44 @@ const trouble = 2
 // Why the run couldn't do its job.
 type Trouble { message: LogLine }
 
+spec fn frames_showed_fault() -> Bool {
+  any Bench.observe(_, _, _) returned some(seen) { has_fault(seen.findings) }
+}
+
+spec fn frames_showed_loss() -> Bool {
+  any Bench.observe(_, _, _) returned some(seen) { has_loss(seen.findings) }
+}
+
+// Whether the tally knows of a fault, and of a loss, just if the frames so far or these showed one.
+spec fn adds_up(tally: Tally, closing: [Observation]) -> Bool {
+  tally.has_fault() == (frames_showed_fault() or any seen in closing { has_fault(seen.findings) })
+    and tally.has_loss()
+      == (frames_showed_loss() or any seen in closing { has_loss(seen.findings) })
+}
+
 fn check_log(log: Path?, options: CheckOptions, write: fn([u8]) fails io.Error) -> Tally {
+  // There's only a verdict if all of the log was read and understood, and some of it was checked.
+  claim if succeeds {
+    io.Reader.each_line returned _
+      and candump.parse never failed
+      and Bench.observe never failed
+      and Bench.observe returned some(_)
+  }
+
+  // No frame goes unchecked, and what it shows is printed.
+  claim if succeeds {
+    after candump.parse(_) returned some(entry) { Bench.observe(entry: entry) called }
+  }
+
+  claim if succeeds {
+    after Bench.observe(_, _, _) returned some(seen) { report.print(observation: seen) returned _ }
+  }
+
+  // No fault or loss is left out of the verdict, and none is made up.
+  claim if succeeds {
+    any Bench.finish(_) returned closing { adds_up(result, closing) }
+  }
+
   pairing = Pairing(options.pairs) catch e {
     fail Trouble { message: system.unquoted_line("{e.id} is in more than one pair") }
   }
@@ -89,7 +126,10 @@ fn check_log(log: Path?, options: CheckOptions, write: fn([u8]) fails io.Error) 
     fail Trouble { message: "no frame in the log belongs to a pair; name the pairs with --pair" }
   }
 
-  for observation in bench.finish() {
+  closing = bench.finish()
+  for index, observation in closing {
+    invariant adds_up(tally, closing[..index])
+
     tally.add(observation)
     report.print(observation, write)
   }
@@ -135,6 +175,17 @@ fn generate_log(hex: [Text], options: GenerateOptions, write: fn([u8]) fails io.
 }
 
 fn main() -> u8 {
+  // A bench script goes by the exit code. It's the verdict on the log, or 2 if anything failed.
+  claim (result == 2 and cli.read never failed) == (io.with_stdout failed _)
+  claim if result != 2 { check_log never failed and generate_log never failed }
+  claim if result != 2 {
+    after cli.read<Command>(_, _, _, _, _) returned :check(_, _) { check_log returned _ }
+  }
+
+  claim every check_log(_, _, _) returned tally {
+    result == 2 or result == if tally.has_fault() { 1 } else if tally.has_loss() { 3 } else { 0 }
+  }
+
   command = cli.read<Command>("brakebench") catch e { return cli.report(e) }
   var exit_code: u8 = 0
   io.with_stdout(write => match command {

@@ -2,7 +2,7 @@
 
 import ./bench { Observation }
 import ./candump { format_bytes, format_time }
-import ./finding { Fault, Finding, Progress, Stamp, blame }
+import ./finding { Fault, Finding, Progress, Side, Stamp, blame }
 import ./address { Pair }
 
 // A payload may have gigabytes, so it's turned into hex this many bytes at a time.
@@ -85,11 +85,36 @@ pub type Tally {
   receiver_faults: Size = 0,
 }
 
+pub spec fn has_fault(findings: [Finding]) -> Bool {
+  opaque
+  any found in findings { found is :fault(_) }
+}
+
+// Whether some message wasn't delivered.
+pub spec fn has_loss(findings: [Finding]) -> Bool {
+  opaque
+  any found in findings { found is not (:fault(_) | :delivered(_, _)) }
+}
+
+pub spec fn Tally.has_fault(self) -> Bool { @sender_faults + @receiver_faults > 0 }
+pub spec fn Tally.has_loss(self) -> Bool { @undelivered > 0 }
+
+spec fn faults_by(side: Side, findings: [Finding]) -> Int {
+  findings.count(found => found is :fault(fault) and blame(fault) == side)
+}
+
 pub fn Tally.new() -> Tally { Tally {} }
 
 pub fn Tally.add_other_frame(edit self) { @other_frames += 1 }
 
 pub fn Tally.add(edit self, observation: Observation) {
+  spec findings = observation.findings
+  claim @has_fault() == ((old self).has_fault() or has_fault(findings))
+  claim @has_loss() == ((old self).has_loss() or has_loss(findings))
+  claim @checked_frames == old @checked_frames + if observation.at is none { 0 } else { 1 }
+  claim @sender_faults == old @sender_faults + faults_by(:sender, findings)
+  claim @receiver_faults == old @receiver_faults + faults_by(:receiver, findings)
+
   if observation.at is not none { @checked_frames += 1 }
   for found in observation.findings {
     match found {
