@@ -28,6 +28,7 @@ test "says what's wrong with a line" {
   expect parse(each("can0 7E0#00", "(0.0) can0 7E0", "(0.0) can0 7E0#02 10")) fails :layout
   expect parse("(noon) can0 7E0#00") fails :bad_time
   expect parse("(0.0) cän0 7E0#00") fails :bad_bus
+  expect parse(concat(["(0.0) can", [u8(0xFF)], " 7E0#00"])) fails :bad_bus
   expect parse("(0.0) can0 {each("800", "7E", "40000000")}#00") fails :bad_id
   expect parse("(0.0) can0 7E0#{each("0", "0G", "Rx", "000102030405060708")}") fails :bad_data
 }
@@ -40,4 +41,13 @@ test "a line reads back as it was written" (time: Micros, id: CanId, data: Data)
 test "no line causes a panic" (junk: List<u8>) {
   (before, after) = each(("", ""), ("(", ") can0 7E0#00"), ("(0.0) can0 ", ""))
   _ = parse(concat([before, junk, after])) catch _ { return }
+}
+
+// Main can't fail a log for a line that was skipped, so one with data never may be.
+test "a line that has lost its end is never skipped" (time: Micros, id: CanId, data: Data) {
+  line = format(time, "can0", id, data)
+  for size in 1..=line.size {
+    entry = parse(line[..size]) catch _ { continue }
+    expect entry is not none
+  }
 }

@@ -1,4 +1,5 @@
 // These tests run the real main on a simulated machine.
+import codec
 import server/scenarios { CommandResult, run_command, write_file }
 
 fn with_tool(scene: fn()) { scenarios.run(main, autostart: false, scene) }
@@ -85,6 +86,49 @@ test "a log that can't be checked never passes" with scenarios {
       == refusal("line 1: CAN FD frames aren't supported")
     expect run_command("check -p 760:768 -p 760:769") == refusal("760 is in more than one pair")
     expect run_command("check -p 760:760").exit_code == 2
+  })
+}
+
+// Each stretch of a log is on a pair of its own. x and y stand for its identifiers' last digits.
+table Stretch  | lines: Str {
+  delivered    | "7Ex#013E"
+  ignored      | "12x#013E"
+  refused      | "7Ex#1008010203040506 7Ey#320000"
+  cut_off      | "7Ex#1008010203040506"
+  missed_start | "7Ex#2107"
+  bad_sender   | "7Ex#FF"
+  bad_receiver | "7Ey#30"
+  unreadable   | "7Ex#013"
+  can_fd       | "7Ex##0013E"
+}
+
+test "the exit code is that of the worst thing in a log, wherever it is" with scenarios {
+  stretches = [each(Stretch.all), each(Stretch.all)]
+  var log = ""
+  for index, stretch in stretches {
+    lines = stretch.lines.replace("x", "{index}").replace("y", "{index + 8}")
+    for line in lines.words() { log.add("(0.0) can0 {line}\n") }
+  }
+
+  is_unusable = stretches.any(stretch => stretch is :unreadable | :can_fd)
+    or stretches.all(stretch => stretch is :ignored)
+  has_fault = stretches.any(stretch => stretch is :bad_sender | :bad_receiver)
+  has_loss = stretches.any(stretch => stretch is :refused | :cut_off | :missed_start)
+  with_tool(() => {
+    result = run_command("check", input: log)
+    expect result.exit_code
+      == if is_unusable { 2 } else if has_fault { 1 } else if has_loss { 3 } else { 0 }
+    expect result.stdout.contains("messages: ") == not is_unusable
+  })
+}
+
+test "a log whose time runs backward doesn't pass" with scenarios {
+  with_tool(() => {
+    expect run_command("check", input: "(2.0) can0 7E0#013E\n(1.0) can0 7E0#013E")
+      == CommandResult {
+        ..refusal("line 2: the time is before that of an earlier frame of the same pair"),
+        stdout: "line 1 (2.000000) can0 7E0:7E8 delivered 1 byte from line 1: 3E\n",
+      }
   })
 }
 
@@ -185,5 +229,17 @@ test "generate prints nothing for a request that it can't meet" with scenarios {
       result = run_command("{generate} 3E {option}")
       expect result.exit_code == 2 and result.stdout == ""
     }
+  })
+}
+
+test "check passes whatever generate prints" (payload: Payload, profile: Profile, pair: Pair)
+    with scenarios {
+  if pair.sender == pair.receiver { return }
+  with_tool(() => {
+    log = run_command("generate -p {pair} --profile {profile} -f -", input: payload)
+    result = run_command("check -p {pair}", input: log.stdout)
+    expect log.exit_code == 0 and result.exit_code == 0
+    expect result.stdout.contains(" {pair} delivered ")
+    expect result.stdout.contains("from line 1: {codec.hex(payload).upper_ascii()}\n")
   })
 }
