@@ -67,6 +67,17 @@ pub data TwoPartners { id: CanId }
 pub fn Pairing.new(pairs: [Pair]) -> Pairing {
   require pairs.all(pair => pair.sender != pair.receiver)
 
+  // Every pair that was named is checked, and no other identifier is.
+  claim if succeeds {
+    every pair in pairs { result.partner(pair.sender) == pair.receiver }
+  }
+
+  claim if succeeds and not pairs.is_empty() {
+    every id: CanId {
+      result.partner(id) is none or any pair in pairs { id == pair.sender or id == pair.receiver }
+    }
+  }
+
   var named = Map<CanId, CanId>()
   for pair in pairs {
     invariant every id, partner in named { partner != id and named.get(partner) == id }
