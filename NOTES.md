@@ -14,6 +14,9 @@
   to come is taken to be the one that was owed. So after a sender's fault, a receiver can still be
   blamed too: if it lags by a whole message, or if it refuses an old message and then takes the
   pieces of a new one that the sender should have given up.
+- **Should the excuse at a log's start allow for a gap?** Here it lasts just the timeout, since the
+  grant wasn't seen. So if a log begins in the middle of a message whose pieces are further apart
+  than `--timeout`, the sender is blamed for a stray piece.
 
 ## Rules that must always hold
 1. A skipped piece number abandons that message. It is never reported as delivered.
@@ -28,6 +31,7 @@
 - The log is taken to be complete. A frame that the logger lost looks like one that was never sent.
 - The checker measures a gap from one piece's timestamp to the next. The generator adds
   `--frame-time` to each gap, so that the bus is idle for all of it.
+- A profile's wait that's shorter than `--frame-time` lasts that long instead.
 - Times are kept in whole microseconds, and finer digits are dropped.
 - The sender's timeout is lengthened by the gap. Each wait restarts the receiver's, with no limit on
   how many there are. A frame that's ignored restarts neither.
@@ -38,7 +42,7 @@
   begins or that direction has been quiet for the timeout. A run of stray pieces is one fault.
 - Once a sender has sent a piece without permission, sent a malformed frame or restarted a message,
   the receiver isn't blamed for when it replies to that message. It still has to answer a first frame
-  that no piece has followed.
+  that no piece has followed. A grant in the middle of a block then does bind the sender.
 - If the sender goes on while a reply may be owed, that reply can still come within the timeout.
   Until one does, a reply with no message is nobody's fault, and a new message counts as restarted.
 - A reserved gap binds the sender to 127 ms.

@@ -68,22 +68,51 @@ side may keep the other waiting, and `--tolerance` (0s) lets a gap fall short by
 
 ## What's proved, and what's tested
 
-Proved, for every input:
+The proofs hold both commands to one statement of the agreement, in src/agreement.stet. What the
+checker has to find, with its excuses, is in src/judgment.stet, and src/fairness.stet proves that
+fair. All three are our reading of the standard. Nothing has been compared with a real bench's log
+or another ISO-TP implementation.
+
+Proved of `check`, for every run of frames once their lines have been parsed:
 - A piece with the wrong number abandons its message, and delivers nothing.
 - A delivered message is the bytes of its frames, in order, up to the announced length and no
   further, so padding never enters it. It is delivered as soon as it reaches that length.
-- Every generated piece has the next number, fits in the latest block and keeps the latest gap. The
-  generated frames carry the payload's bytes in order, and end exactly when all are carried. What
-  each gap code means in microseconds is only tested.
-- A frame decodes to what was encoded, apart from the padding after a short piece.
-- A frame changes the state of just one direction of its own pair, on its own bus, and no
-  identifier is in two pairs. All that pairs share is the time at which the log begins and ends.
+- Each fault, delivery and loss is found exactly when the frames show it, once, and with the right
+  numbers. That covers blocks, gaps, timeouts and the end of the log.
+- A side is only blamed for being late, or for a frame of its own that the agreement forbids. In
+  each direction of a pair, the side that breaks it first is always blamed, unless the log began in
+  the middle of a message or may have. After that, NOTES.md's excuses can let a further fault go.
+- A direction's frames show no fault and no missed start just when all of them keep the agreement.
+- A frame goes to the right direction of its own pair, on its own bus, and changes no other. What's
+  found there depends on no other pair, except for the times at which the log begins and ends. Every
+  named pair is checked, and no identifier is in two pairs.
+- The exit code is 2 if reading failed, a line was refused, or no frame was checked. Otherwise, if
+  the report could be written, it's 1 if any fault was found, 3 if any message wasn't delivered, and
+  else 0.
 
-Only tested: reading and printing logs, passing their frames to and from the proved parts, the
-command line and exit codes, the checker's judgment of blocks, gaps and timeouts, and which side it
-blames. The tests generate correct transfers, spoil them in known ways and compare the blame, and
-compare interleaved pairs with each pair alone. Nothing has been compared with a real bench's log or
-another ISO-TP implementation.
+Proved of `generate`, for every payload and profile, up to where its frames are printed:
+- Every piece has the next number, fits in the latest block and keeps the latest gap. Neither side
+  outlasts the standard timeout.
+- The replies are the profile's answers in order, and each frame comes as early as those allow.
+- The frames carry the payload's bytes in order, and end exactly when all are carried. A payload of
+  up to seven bytes is one single frame, and a longer one is one message of pieces.
+
+Proved of both:
+- Each of the 256 gap codes means what the standard's table says.
+- Just the legal frames are decoded, each by the standard's layout. A frame decodes to what was
+  encoded, apart from the padding after a short piece.
+
+Only tested:
+- Parsing a log's lines, and which are skipped. Parsing the command line, and passing its values and
+  the lines' numbers on. Which pairs are the standard ones.
+- All that's printed: the report's words and order, the identifier beside a side's name, the summary,
+  and the generated lines with their identifiers. That `generate` reaches its last frame.
+- Which message a reply is for, when it crosses a new one. The proofs take it to be for the message
+  under way. Tests play a correct receiver, prompt or slow, against a sender that does anything, and
+  a correct sender against any receiver. NOTES.md has the cases that a log can't settle.
+
+Other tests spoil runs of generated messages in any number of places and expect the exact findings,
+compare interleaved pairs with each pair alone, and run a 5 MB message through the built program.
 
 Arithmetic and indexes that aren't proved safe are checked at run time. Each command handles about
 three million frames a second, and keeps only the messages under way in memory.
