@@ -80,15 +80,14 @@ Proved of `check`, for every run of frames once their lines have been parsed:
 - Each fault, delivery and loss is found exactly when the frames show it, once, and with the right
   numbers. That covers blocks, gaps, timeouts and the end of the log.
 - A side is only blamed for being late, or for a frame of its own that the agreement forbids. In
-  each direction of a pair, the side that breaks it first is always blamed, unless the log began in
-  the middle of a message or may have. After that, NOTES.md's excuses can let a further fault go.
+  each direction of a pair, the side that breaks it first is always blamed, unless a missed start is
+  reported there. After either, the excuses in NOTES.md can let a further fault go.
 - A direction's frames show no fault and no missed start just when all of them keep the agreement.
 - A frame goes to the right direction of its own pair, on its own bus, and changes no other. What's
   found there depends on no other pair, except for the times at which the log begins and ends. Every
   named pair is checked, and no identifier is in two pairs.
-- The exit code is 2 if reading failed, a line was refused, or no frame was checked. Otherwise, if
-  the report could be written, it's 1 if any fault was found, 3 if any message wasn't delivered, and
-  else 0.
+- The exit code is 2 if reading failed, a line was refused, or no frame was checked. When it isn't
+  2, it's 1 if any fault was found, 3 if not but some message wasn't delivered, and otherwise 0.
 
 Proved of `generate`, for every payload and profile, up to where its frames are printed:
 - Every piece has the next number, fits in the latest block and keeps the latest gap. Neither side
@@ -104,9 +103,9 @@ Proved of both:
 
 Only tested:
 - Parsing a log's lines, and which are skipped. Parsing the command line, and passing its values and
-  the lines' numbers on. Which pairs are the standard ones.
-- All that's printed: the report's words and order, the identifier beside a side's name, the summary,
-  and the generated lines with their identifiers. That `generate` reaches its last frame.
+  the lines' numbers on. Which pairs are the standard ones. That a usable log doesn't exit with 2.
+- All that's printed: the report's words and order, the identifier beside a side's name, the
+  summary, and the generated lines with their identifiers. That `generate` reaches its last frame.
 - Which message a reply is for, when it crosses a new one. The proofs take it to be for the message
   under way. Tests play a correct receiver, prompt or slow, against a sender that does anything, and
   a correct sender against any receiver. NOTES.md has the cases that a log can't settle.

@@ -54,7 +54,8 @@ pub proof fn only_a_breaker_is_blamed(
   }
 }
 
-// Whichever side breaks the agreement first is blamed.
+// Whichever side breaks the agreement first is blamed, unless it may just seem to, because the log
+// missed the start of its message.
 pub proof fn the_first_breaker_is_blamed(
   watch: Watch,
   side: Side,
@@ -63,7 +64,7 @@ pub proof fn the_first_breaker_is_blamed(
   data: Data,
   limits: Limits,
 ) {
-  require watch.excuses_nobody()
+  require watch.excuses_nobody() or watch == Watch {}
 
   spec frames = watch.frames()
   spec is_breaker = if is_overdue(frames, at.time, limits.timeout) {
@@ -72,9 +73,10 @@ pub proof fn the_first_breaker_is_blamed(
     is_from(side, data) and not is_allowed(frames, at, data, limits)
   }
 
-  claim if is_breaker { watch.blames(side, from, at, data, limits) }
+  spec is_excused = watch == Watch {} and watch.shows(from, at, data, limits, :missed_start)
+  claim if is_breaker and not is_excused { watch.blames(side, from, at, data, limits) }
 
-  if is_breaker {
+  if is_breaker and not is_excused {
     fault = watch.breach(at, data, limits)
     prove watch.shows(from, at, data, limits, :fault(fault)) and blame(fault) == side
   }
