@@ -178,6 +178,26 @@ test "a stray piece is a fault only once the log has run for the timeout" with s
   })
 }
 
+test "a log may begin among pieces whose gap is longer than --timeout" with scenarios {
+  log = """
+    (0.0) can0 7E0#210708090A0B0C0D
+    (0.1) can0 7E0#220E0F1011121314
+    (0.2) can0 7E0#231516
+    """
+
+  stdout = """
+    line 1 (0.000000) can0 7E0:7E8 missed the start of a message, which began before the log did
+    messages: 0 delivered, 1 not delivered
+    faults: 0 by senders, 0 by receivers
+    frames: 3 checked, 0 of other identifiers
+
+    """
+
+  with_tool(() => {
+    expect run_command("check --timeout 50ms", input: log) == CommandResult { exit_code: 3, stdout }
+  })
+}
+
 test "generate prints both sides of the transfer" with scenarios {
   stdout = """
     (0.000000) can0 760#100F414243444546
