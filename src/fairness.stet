@@ -161,6 +161,86 @@ pub proof fn a_log_is_judged_by_the_agreement(log: Log) {
   }
 }
 
+spec fn Log.blames_nobody(self) -> Bool {
+  decreases @frames.size
+
+  (at, data) = @frames.last() else return true
+  before = @earlier()
+  before.blames_nobody()
+    and not before.watch().blames(:sender, before.quiet_since(), at, data, @limits)
+    and not before.watch().blames(:receiver, before.quiet_since(), at, data, @limits)
+}
+
+// Whether `log` is what a logger that was started late would have seen of `whole`.
+spec fn is_tail_of(log: Log, whole: Log) -> Bool {
+  decreases log.frames.size
+
+  log.limits == whole.limits
+    and if log.frames.is_empty() {
+      log.start >= whole.quiet_since()
+    } else {
+      log.frames.last() == whole.frames.last() and is_tail_of(log.earlier(), whole.earlier())
+    }
+}
+
+// Nobody is blamed for a correct exchange, whenever the logger was started.
+pub proof fn a_late_start_blames_nobody(log: Log, whole: Log) {
+  require is_tail_of(log, whole) and whole.keeps_agreement()
+  decreases log.frames.size
+  claim log.blames_nobody() and log.watch().trails(whole.watch())
+
+  a_log_is_judged_by_the_agreement(whole)
+  if log.frames.last() is some((at, data)) {
+    (before, whole_before) = (log.earlier(), whole.earlier())
+    a_late_start_blames_nobody(before, whole_before)
+    a_log_is_judged_by_the_agreement(whole_before)
+    prove before.quiet_since() >= whole_before.quiet_since()
+    prove if whole_before.unfinished().last() is some(last) {
+      last.time == whole_before.quiet_since()
+    }
+
+    a_frame_after_a_late_start_blames_nobody(
+      before.watch(),
+      whole_before.watch(),
+      before.quiet_since(),
+      whole_before.quiet_since(),
+      at,
+      data,
+      log.limits,
+    )
+  }
+}
+
+// It knows of the same message as a watch that saw everything, or knows that it may have missed
+// one.
+spec fn Watch.trails(self, full: Watch) -> Bool {
+  @unanswered is none and match @scene {
+    :unseen | :draining => true
+    :idle => full.scene is not :open(_)
+    :open(_) => @scene == full.scene
+  }
+}
+
+proof fn a_frame_after_a_late_start_blames_nobody(
+  watch: Watch,
+  full: Watch,
+  from: Int,
+  full_from: Int,
+  at: Stamp,
+  data: Data,
+  limits: Limits,
+) {
+  require watch.trails(full)
+    and full.is_untroubled()
+    and is_allowed(full.frames(), at, data, limits)
+  require if full.frames().last() is some(last) { last.time <= from }
+
+  claim not watch.blames(:sender, from, at, data, limits)
+  claim not watch.blames(:receiver, from, at, data, limits)
+  claim watch.after(from, at, data, limits.timeout)
+    .trails(full.after(full_from, at, data, limits.timeout))
+}
+
 spec fn Watch.is_untroubled(self) -> Bool {
   (@excuses_nobody() or self == Watch {}) and (@frames().is_empty() or bytes_missing(@frames()) > 0)
 }
