@@ -14,9 +14,6 @@
   to come is taken to be the one that was owed. So after a sender's fault, a receiver can still be
   blamed too: if it lags by a whole message, or if it refuses an old message and then takes the
   pieces of a new one that the sender should have given up.
-- **Should the excuse at a log's start allow for a gap?** Here it lasts just the timeout, since the
-  grant wasn't seen. So if a log begins in the middle of a message whose pieces are further apart
-  than `--timeout`, the sender is blamed for a stray piece.
 
 ## Rules that must always hold
 1. A skipped piece number abandons that message. It is never reported as delivered.
@@ -37,9 +34,11 @@
   how many there are. A frame that's ignored restarts neither.
 - A timeout is reported at that direction's next frame, or at the end of the log if frames of any
   identifier show that the time ran out.
-- A piece or a reply with no message, within the timeout of the log's start, is nobody's fault.
-- Once a message is abandoned, its remaining pieces and replies aren't reported, until a new message
-  begins or that direction has been quiet for the timeout. A run of stray pieces is one fault.
+- A piece or a reply with no message is nobody's fault if it may be the rest of one that began before
+  the log, or that was abandoned. That ends when a new message begins, or when that direction has
+  been quiet for the timeout. For a piece, the longest gap (127 ms) is added to that time.
+- The frame at which a timeout is reported is never also a stray one. A run of stray pieces is one
+  fault.
 - Once a sender has sent a piece without permission, sent a malformed frame or restarted a message,
   the receiver isn't blamed for when it replies to that message. It still has to answer a first frame
   that no piece has followed. A grant in the middle of a block then does bind the sender.

@@ -83,6 +83,7 @@ Proved of `check`, for every run of frames once their lines have been parsed:
   each direction of a pair, the side that breaks it first is always blamed, unless a missed start is
   reported there. After either, the excuses in NOTES.md can let a further fault go.
 - A direction's frames show no fault and no missed start just when all of them keep the agreement.
+- If a direction's frames all keep the agreement, none is blamed, whenever the logger was started.
 - A frame goes to the right direction of its own pair, on its own bus, and changes no other. What's
   found there depends on no other pair, except for the times at which the log begins and ends. Every
   named pair is checked, and no identifier is in two pairs.

@@ -122,7 +122,8 @@ pub fn Bench.observe(edit self, line: Size, entry: Entry) -> Observation? {
 fn Track.observe(edit self, at: Stamp, content: Content, limits: Limits) -> List<Finding> {
   :classic(data) = content else fail Unusable.can_fd
   if at.time < @latest { fail Unusable.out_of_order }
-  overdue = @channel.advance(@latest, at.time, limits)
+  @channel.settle(at.time - @latest, frame.is_reply(data), limits)
+  overdue = @channel.advance(at.time, limits)
   @latest = at.time
 
   decoded = frame.decode(data) catch defect { return overdue + @channel.observe_defect(defect) }
@@ -143,7 +144,7 @@ pub fn Bench.finish(take self) -> List<Observation> {
 
   var observations = List<Observation>()
   for route, edit track in @tracks {
-    overdue = track.channel.advance(track.latest, @end, @limits)
+    overdue = track.channel.advance(@end, @limits)
     observations.push(Observation { at: none, route, findings: overdue + track.channel.finish() })
   }
 

@@ -6,7 +6,7 @@ import ./agreement {
 }
 import ./assembly { Assembly }
 import ./finding { Fault, Finding, Progress, Stamp, blame }
-import ./frame { Chunk, Defect, Frame, Micros, PieceNumber, Reply, TimedFrame }
+import ./frame { Chunk, Defect, Frame, Micros, PieceNumber, Reply, TimedFrame, longest_gap }
 import ./judgment { Message, Scene, Watch, lists }
 import ./pacing { Pacing }
 
@@ -157,21 +157,28 @@ spec fn takes_piece(
   }
 }
 
-// Lets time pass, from the channel's latest frame or else from the start of the log. Call this
-// before each frame, and before `finish`.
-pub fn Channel.advance(edit self, from: Micros, now: Micros, limits: Limits) -> List<Finding> {
+// Ends the excuse for the rest of a message that isn't being followed, if the next frame comes too
+// late to be part of it. That message's grant may not have been seen, so a sender has the longest
+// gap on top of the timeout. Call this before each frame, and before its `advance`.
+pub fn Channel.settle(edit self, quiet: Micros, is_reply: Bool, limits: Limits) {
+  claim adds_nothing(old self, self, [])
+  claim @watch() == (old self).watch().after_quiet(quiet, is_reply, limits.timeout)
+
+  gap = if is_reply { 0 } else { longest_gap }
+  if @stage is :unseen | :draining and quiet - gap > limits.timeout { @stage = :idle }
+}
+
+// Abandons the message under way if its time has run out. Call this before each frame, and before
+// `finish`.
+pub fn Channel.advance(edit self, now: Micros, limits: Limits) -> List<Finding> {
   spec before = (old self).watch()
   claim adds_nothing(old self, self, result)
-  claim @watch() == before.after_silence(from, now, limits.timeout)
+  claim @watch() == before.after_silence(now, limits.timeout)
   claim every found: Finding {
     lists(result, found, before.silence_shows(now, limits.timeout, found))
   }
 
-  :receiving(transfer) = @stage else {
-    if now - from > limits.timeout { @stage = :idle }
-    return []
-  }
-
+  :receiving(transfer) = @stage else return []
   if not transfer.is_stalled(now, limits) { return [] }
   progress = transfer.progress()
   if transfer.stall_fault() is some(fault) { return @abandon(progress, fault) }

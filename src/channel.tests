@@ -14,9 +14,11 @@ fn findings_of(script: Str) -> List<Finding> {
     }
 
     now += 1000
-    findings += channel.advance(at.time, now, limits)
+    data = bytes_of(word)
+    channel.settle(now - at.time, frame.is_reply(data), limits)
+    findings += channel.advance(now, limits)
     at = Stamp { line: at.line + 1, time: now }
-    decoded = frame.decode(bytes_of(word)) catch defect {
+    decoded = frame.decode(data) catch defect {
       findings += channel.observe_defect(defect)
       continue
     }
@@ -24,7 +26,7 @@ fn findings_of(script: Str) -> List<Finding> {
     findings += channel.observe(at, decoded, limits)
   }
 
-  findings += channel.advance(at.time, now, limits)
+  findings += channel.advance(now, limits)
   findings + channel.finish()
 }
 
@@ -211,11 +213,15 @@ test "a receiver may give up on pieces that came out of step, but must answer a 
 test "a log may begin in the middle of a message" {
   expect findings_of("{each(go, two)} {three} {first} {go} {one} {two} {three}")
     == [:missed_start, whole(3)]
-  expect findings_of("+1000000 {two}") == [:fault(:stray_piece)]
-  expect findings_of("+1000000 {go}") == [:fault(:stray_reply)]
+  expect findings_of("+1126000 {two}") == [:missed_start]
+  expect findings_of("+1126001 {two}") == [:fault(:stray_piece)]
+  expect findings_of("+999000 {go}") == [:missed_start]
+  expect findings_of("+999001 {go}") == [:fault(:stray_reply)]
 }
 
 test "what's left of a bad message is excused only until the channel falls quiet" {
-  expect findings_of("{first} {go} {two} {three} +1000000 {three}")
-    == [:fault(:misfit(:wrong_number(1, 2))), :abandoned(after(6)), :fault(:stray_piece)]
+  skipped: List<Finding> = [:fault(:misfit(:wrong_number(1, 2))), :abandoned(after(6))]
+  expect findings_of("{first} {go} {two} {three} +1126000 {three}") == skipped
+  expect findings_of("{first} {go} {two} {three} +1126001 {three}")
+    == skipped + [Finding.fault(:stray_piece)]
 }

@@ -14,6 +14,9 @@ pub const max_length = 0xFFFF_FFFF
 // How long the standard lets either side keep the other waiting, in microseconds.
 pub const standard_timeout = 1_000_000
 
+// The longest gap that a reply can ask for, in microseconds.
+pub const longest_gap = 127_000
+
 pub type Micros = Int where 0 <= it
 pub type Data = List<u8> where it.size <= frame_size
 pub type Chunk = List<u8> where it.size <= capacity
@@ -69,7 +72,7 @@ pub fn Grant.gap(self) -> Micros {
   match @gap_code {
     0..=0x7F => Int(@gap_code) * 1000
     0xF1..=0xF9 => (Int(@gap_code) - 0xF0) * 100
-    else => 127_000
+    else => longest_gap
   }
 }
 

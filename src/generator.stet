@@ -8,14 +8,15 @@ import ./agreement {
   latest_grant, piece_count, pieces_since_grant,
 }
 import ./frame {
-  Frame, Grant, Micros, Reply, TimedFrame, capacity, first_capacity, max_length, standard_timeout,
+  Frame, Grant, Micros, Reply, TimedFrame, capacity, first_capacity, longest_gap, max_length,
+  standard_timeout,
 }
 import ./profile { Answer, Profile }
 
 pub type Payload = List<u8> where 1 <= it.size <= max_length
 
 // How long one frame takes on the bus. With the longest gap, it still has to be within the timeout.
-pub type FrameTime = Int where 1 <= it <= standard_timeout - 127_000
+pub type FrameTime = Int where 1 <= it <= standard_timeout - longest_gap
 
 pub type Generator {
   pub readonly payload: Payload,

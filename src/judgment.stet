@@ -64,7 +64,7 @@ pub spec fn Watch.shows(
   found: Finding,
 ) -> Bool {
   if @silence_shows(at.time, limits.timeout, found) { return true }
-  later = @after_silence(from, at.time, limits.timeout)
+  later = @just_before(from, at.time, data, limits.timeout)
   frame = decode(data) catch defect { return later.defect_shows(defect, found) }
   later.frame_shows(at, frame, limits, found)
 }
@@ -168,16 +168,23 @@ pub spec fn Watch.cut_shows(self, found: Finding) -> Bool {
 // Each `after` function says what's remembered next.
 
 pub spec fn Watch.after(self, from: Int, at: Stamp, data: Data, timeout: Int) -> Watch {
-  later = @after_silence(from, at.time, timeout)
+  later = @just_before(from, at.time, data, timeout)
   frame = decode(data) catch defect { return later.after_defect(defect) }
   later.after_frame(at, frame, timeout)
 }
 
-pub spec fn Watch.after_silence(self, from: Int, now: Int, timeout: Int) -> Watch {
-  if @scene is :open(message) {
-    if is_overdue(message.frames, now, timeout) { Watch { ..self, scene: :draining } } else { self }
-  } else if now > from + timeout {
-    Watch { ..self, scene: :idle }
+spec fn Watch.just_before(self, from: Int, now: Int, data: Data, timeout: Int) -> Watch {
+  @after_quiet(now - from, is_from(:receiver, data), timeout).after_silence(now, timeout)
+}
+
+pub spec fn Watch.after_quiet(self, quiet: Int, is_reply: Bool, timeout: Int) -> Watch {
+  patience = if is_reply { timeout } else { timeout + 127_000 }
+  if @scene is not :open(_) and quiet > patience { Watch { ..self, scene: :idle } } else { self }
+}
+
+pub spec fn Watch.after_silence(self, now: Int, timeout: Int) -> Watch {
+  if @scene is :open(message) and is_overdue(message.frames, now, timeout) {
+    Watch { ..self, scene: :draining }
   } else {
     self
   }

@@ -171,10 +171,10 @@ test "other traffic shows that a silence outlasted --timeout" with scenarios {
   })
 }
 
-test "a stray piece is a fault only once the log has run for the timeout" with scenarios {
+test "a stray piece is a fault only once the log has run for the timeout and a gap" with scenarios {
   with_tool(() => {
-    expect run_command("check", input: "(5.0) can0 123#00\n(6.0) can0 7E0#2100").exit_code == 3
-    expect run_command("check", input: "(5.0) can0 123#00\n(6.1) can0 7E0#2100").exit_code == 1
+    expect run_command("check", input: "(5.0) can0 123#00\n(6.127) can0 7E0#2100").exit_code == 3
+    expect run_command("check", input: "(5.0) can0 123#00\n(6.128) can0 7E0#2100").exit_code == 1
   })
 }
 

@@ -1,6 +1,6 @@
 // How a receiver answers, written as in 8:5ms,wait:100ms,2:500us.
 
-import ./frame { Grant, Micros, listed_gap, standard_timeout }
+import ./frame { Grant, Micros, listed_gap, longest_gap, standard_timeout }
 
 // How long a receiver that has asked the sender to wait takes to reply again.
 pub type Hold = Int where 0 <= it <= standard_timeout
@@ -62,7 +62,7 @@ fn format_micros(micros: Micros) -> Text {
 fn gap_code_for(gap: Micros) -> u8? {
   claim every code: u8 { (result == code) == (listed_gap(code) == gap) }
 
-  if gap % 1000 == 0 and gap <= 127_000 { return u8(gap / 1000) }
+  if gap % 1000 == 0 and gap <= longest_gap { return u8(gap / 1000) }
   if gap % 100 == 0 and gap <= 900 { return u8(0xF0 + gap / 100) }
   none
 }
