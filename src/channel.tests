@@ -210,6 +210,11 @@ test "a receiver may give up on pieces that came out of step, but must answer a 
   expect findings_of("{first} {first} +2000000").has(:fault(:no_reply(stamp(2))))
 }
 
+test "it may also have lost a piece that came too soon, and so owe no reply" {
+  expect findings_of("{first} 300205 {one} {two} +2000000")
+    == [:fault(:too_soon(2, 1000, 5000)), :abandoned(after(20))]
+}
+
 test "a log may begin in the middle of a message" {
   expect findings_of("{each(go, two)} {three} {first} {go} {one} {two} {three}")
     == [:missed_start, whole(3)]
