@@ -44,28 +44,36 @@ table Message | length: u8 | pieces: Int {
 
 type BlockSize = u8 where it <= 3
 
-// Its replies wait in the outbox until it's next polled.
+type GapMillis = u8 where it <= 3
+
+// It loses a piece that comes sooner than it asked. Its replies wait in the outbox until it's next
+// polled.
 type Receiver {
   block_size: BlockSize,
+  gap: GapMillis,
   asks_to_wait: Bool,
   refuses: Message?,
   pieces_left: Int = 0,
   pieces_taken: Int = 0,
+  ready_at: Int = 0,
   outbox: List<Data> = [],
 }
 
 fn Receiver.grant(edit self) {
   if @asks_to_wait { @outbox.push([0x31, 0, 0]) }
-  @outbox.push([0x30, @block_size, 0])
+  @outbox.push([0x30, @block_size, @gap])
 }
 
 fn Receiver.hear_first(edit self, message: Message) {
   @pieces_taken = 0
+  @ready_at = 0
   @pieces_left = if @refuses == message { 0 } else { message.pieces }
   if @refuses == message { @outbox.push([0x32, 0, 0]) } else { @grant() }
 }
 
-fn Receiver.hear_piece(edit self, number: Int) {
+fn Receiver.hear_piece(edit self, number: Int, now: Int) {
+  if now < @ready_at { return }
+  @ready_at = now + Int(@gap) * 1000
   if number != @pieces_taken + 1 { @pieces_left = 0 }
   if @pieces_left == 0 { return }
   @pieces_left -= 1
@@ -77,7 +85,7 @@ fn Receiver.poll(edit self, edit wire: Wire) {
   for reply in replace(edit @outbox, []) { wire.put(:receiver, reply) }
 }
 
-type SenderMove = single | first(Message) | piece | two_pieces | skip | junk | stall
+type SenderMove = single | first(Message) | piece | two_pieces | skip | junk | pause | stall
 
 // Each move comes with whether the receiver is polled after it.
 fn against_any_sender(take receiver: Receiver, moves: [(SenderMove, Bool)]) -> Wire {
@@ -96,13 +104,14 @@ fn against_any_sender(take receiver: Receiver, moves: [(SenderMove, Bool)]) -> W
       :piece | :two_pieces => for _ in 0..if move is :piece { 1 } else { 2 } {
         number += 1
         wire.put_piece(number)
-        receiver.hear_piece(number)
+        receiver.hear_piece(number, wire.now)
       }
       :skip => number += 1
       :junk => wire.put(:sender, [0xFF])
+      :pause => wire.now += 2000
       :stall => {
         receiver.poll(edit wire)
-        wire.now += timeout
+        wire.now += timeout + Int(receiver.gap) * 1000
         receiver.pieces_left = 0
       }
     }
@@ -119,21 +128,23 @@ type SlowMoves = List<(SenderMove, Bool)> where it.size <= 60
 
 test "a prompt receiver that keeps the agreement is never blamed" (
   block_size: BlockSize,
+  gap: GapMillis,
   asks_to_wait: Bool,
   refuses: Message?,
   moves: List<SenderMove>,
 ) {
-  receiver = Receiver { block_size, asks_to_wait, refuses }
+  receiver = Receiver { block_size, gap, asks_to_wait, refuses }
   expect not against_any_sender(receiver, moves.map(move => (move, true))).blames(:receiver)
 }
 
 // It has room for every message. NOTES.md has the question of a refusal that crosses a new one.
 test "nor is a slow one, whose replies cross the sender's frames" (
   block_size: BlockSize,
+  gap: GapMillis,
   asks_to_wait: Bool,
   moves: SlowMoves,
 ) {
-  receiver = Receiver { block_size, asks_to_wait, refuses: none }
+  receiver = Receiver { block_size, gap, asks_to_wait, refuses: none }
   expect not against_any_sender(receiver, moves).blames(:receiver)
 }
 
