@@ -42,6 +42,8 @@
 - Once a sender has sent a piece without permission, sent a malformed frame or restarted a message,
   the receiver isn't blamed for when it replies to that message. It still has to answer a first frame
   that no piece has followed. A grant in the middle of a block then does bind the sender.
+- A receiver may have lost a piece that came too soon, so it isn't blamed for not replying to that
+  block. The message is then abandoned. Once it does reply, that excuse is over.
 - If the sender goes on while a reply may be owed, that reply can still come within the timeout.
   Until one does, a reply with no message is nobody's fault, and a new message counts as restarted.
 - A reserved gap binds the sender to 127 ms.

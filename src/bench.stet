@@ -92,7 +92,7 @@ pub fn Bench.observe(edit self, line: Size, entry: Entry) -> Observation? {
     from = before.quiet_since(seen.route, entry.time)
     at = Stamp { line, time: entry.time }
     entry.content is :classic(data)
-      and @watch(seen.route) == watch.after(from, at, data, @limits.timeout)
+      and @watch(seen.route) == watch.after(from, at, data, @limits)
       and @tracks.get(seen.route)?.latest == entry.time
       and every found: Finding {
         lists(seen.findings, found, watch.shows(from, at, data, @limits, found))

@@ -25,6 +25,7 @@ pub type Transfer {
   // the receiver isn't blamed for when it replies.
   is_out_of_step: Bool = false,
   has_run_ahead: Bool = false,          // The sender has sent a piece without permission.
+  was_hurried: Bool = false,            // A piece has come too soon since the latest reply.
   frames: ProofOnly<List<TimedFrame>>,  // Those that weren't ignored.
 }
   // All that the checker keeps is what someone who had watched the frames would work out.
@@ -55,10 +56,11 @@ fn Transfer.is_stalled(self, now: Micros, limits: Limits) -> Bool {
   now - @last_step.time - gap > limits.timeout
 }
 
-// A receiver has reason to give up on pieces that came out of step, so that is no new fault.
+// A receiver may have lost pieces that came out of step or too soon. Then its silence is no fault.
 fn Transfer.stall_fault(self) -> Fault? {
   if not @pacing.awaits_reply() { return Fault.no_piece(@last_step) }
-  if @is_out_of_step and @assembly.pieces > 0 { none } else { Fault.no_reply(@last_step) }
+  may_have_lost_piece = @was_hurried or (@is_out_of_step and @assembly.pieces > 0)
+  if may_have_lost_piece { none } else { Fault.no_reply(@last_step) }
 }
 
 pub type Unfinished = Transfer where not it.assembly.is_complete()
@@ -88,6 +90,7 @@ pub spec fn Channel.watch(self) -> Watch {
       frames: transfer.frames,
       is_out_of_step: transfer.is_out_of_step,
       has_run_ahead: transfer.has_run_ahead,
+      was_hurried: transfer.was_hurried,
     })
   }
 
@@ -190,7 +193,7 @@ pub fn Channel.observe(edit self, at: Stamp, frame: Frame, limits: Limits) -> Li
   require frame.is_well_formed()
 
   spec watched = (old self).watch()
-  claim @watch() == watched.after_frame(at, frame, limits.timeout)
+  claim @watch() == watched.after_frame(at, frame, limits)
   claim every found: Finding {
     lists(result, found, watched.frame_shows(at, frame, limits, found))
   }
@@ -323,6 +326,7 @@ fn Channel.add_piece(
 
   if transfer.pacing.short_gap(at.time, limits.tolerance) is some(elapsed) {
     findings.push(:fault(:too_soon(number, elapsed, transfer.pacing.gap)))
+    transfer.was_hurried = true
   }
 
   transfer.assembly.add(number, bytes) catch misfit {
@@ -366,6 +370,7 @@ fn Channel.add_reply(
   }
 
   transfer.last_step = at
+  transfer.was_hurried = false
   transfer.frames =
     proof_only(transfer.frames + [TimedFrame { time: at.time, frame: :reply(reply) }])
 

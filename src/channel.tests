@@ -215,6 +215,11 @@ test "it may also have lost a piece that came too soon, and so owe no reply" {
     == [:fault(:too_soon(2, 1000, 5000)), :abandoned(after(20))]
 }
 
+test "a receiver that replies has lost nothing, and owes its next reply again" {
+  expect findings_of("{first} 300205 {one} {two} {wait} +2000000")
+    == [:fault(:too_soon(2, 1000, 5000)), :fault(:no_reply(stamp(5))), :abandoned(after(20))]
+}
+
 test "a log may begin in the middle of a message" {
   expect findings_of("{each(go, two)} {three} {first} {go} {one} {two} {three}")
     == [:missed_start, whole(3)]

@@ -31,7 +31,7 @@ spec fn Watch.blames(self, side: Side, from: Int, at: Stamp, data: Data, limits:
 spec fn Watch.excuses_nobody(self) -> Bool {
   @unanswered is none and match @scene {
     :idle => true
-    :open(message) => not message.is_out_of_step and not message.has_run_ahead
+    :open(message) => not (message.is_out_of_step or message.has_run_ahead or message.was_hurried)
     :unseen | :draining => false
   }
 }
@@ -112,7 +112,7 @@ spec fn Log.watch(self) -> Watch {
 
   (at, data) = @frames.last() else return Watch {}
   before = @earlier()
-  before.watch().after(before.quiet_since(), at, data, @limits.timeout)
+  before.watch().after(before.quiet_since(), at, data, @limits)
 }
 
 // No frame shows a fault, or that a message began before the log.
@@ -237,8 +237,7 @@ proof fn a_frame_after_a_late_start_blames_nobody(
 
   claim not watch.blames(:sender, from, at, data, limits)
   claim not watch.blames(:receiver, from, at, data, limits)
-  claim watch.after(from, at, data, limits.timeout)
-    .trails(full.after(full_from, at, data, limits.timeout))
+  claim watch.after(from, at, data, limits).trails(full.after(full_from, at, data, limits))
 }
 
 spec fn Watch.is_untroubled(self) -> Bool {
@@ -261,7 +260,7 @@ proof fn a_frame_is_judged_by_the_agreement(
       or watch.shows(from, at, data, limits, :missed_start))
 
   claim if is_kept and decode(data) returns frame {
-    next = watch.after(from, at, data, limits.timeout)
+    next = watch.after(from, at, data, limits)
     frames = watch.frames() + [TimedFrame { time: at.time, frame }]
     next.is_untroubled()
       and next.frames()

@@ -21,6 +21,7 @@ pub spec data Message {
   frames: List<TimedFrame>,
   is_out_of_step: Bool,
   has_run_ahead: Bool,
+  was_hurried: Bool,
 } where not frames.is_empty()
 
 spec fn Message.has_reached(self, progress: Progress) -> Bool {
@@ -75,6 +76,7 @@ pub spec fn Watch.silence_shows(self, now: Int, timeout: Int, found: Finding) ->
     :fault(:no_piece(since)) => since == message.last_step and has_room(message.frames)
     :fault(:no_reply(since)) => since == message.last_step
       and not has_room(message.frames)
+      and not message.was_hurried
       and (not message.is_out_of_step or piece_count(message.frames) == 0)
     :abandoned(progress) => message.has_reached(progress)
     else => false
@@ -167,10 +169,10 @@ pub spec fn Watch.cut_shows(self, found: Finding) -> Bool {
 
 // Each `after` function says what's remembered next.
 
-pub spec fn Watch.after(self, from: Int, at: Stamp, data: Data, timeout: Int) -> Watch {
-  later = @just_before(from, at.time, data, timeout)
+pub spec fn Watch.after(self, from: Int, at: Stamp, data: Data, limits: Limits) -> Watch {
+  later = @just_before(from, at.time, data, limits.timeout)
   frame = decode(data) catch defect { return later.after_defect(defect) }
-  later.after_frame(at, frame, timeout)
+  later.after_frame(at, frame, limits)
 }
 
 spec fn Watch.just_before(self, from: Int, now: Int, data: Data, timeout: Int) -> Watch {
@@ -190,8 +192,8 @@ pub spec fn Watch.after_silence(self, now: Int, timeout: Int) -> Watch {
   }
 }
 
-pub spec fn Watch.after_frame(self, at: Stamp, frame: Frame, timeout: Int) -> Watch {
-  expects_old_reply = @expects_old_reply(at.time, timeout)
+pub spec fn Watch.after_frame(self, at: Stamp, frame: Frame, limits: Limits) -> Watch {
+  expects_old_reply = @expects_old_reply(at.time, limits.timeout)
   scene: Scene = match (@scene, frame) {
     (_, :first(_, _)) => :open(Message {
       first_line: at.line,
@@ -199,8 +201,9 @@ pub spec fn Watch.after_frame(self, at: Stamp, frame: Frame, timeout: Int) -> Wa
       frames: [TimedFrame { time: at.time, frame }],
       is_out_of_step: @scene is :open(_) or expects_old_reply,
       has_run_ahead: false,
+      was_hurried: false,
     })
-    (:open(message), _) => message.after(at, frame)
+    (:open(message), _) => message.after(at, frame, limits.tolerance)
     (_, :single(_)) => :idle
     (:idle, :reply(_)) if not expects_old_reply => :idle
     else => :draining
@@ -214,7 +217,7 @@ pub spec fn Watch.after_frame(self, at: Stamp, frame: Frame, timeout: Int) -> Wa
   Watch { ..self, scene }
 }
 
-spec fn Message.after(self, at: Stamp, frame: Frame) -> Scene {
+spec fn Message.after(self, at: Stamp, frame: Frame, tolerance: Int) -> Scene {
   runs_ahead = frame is :piece(_, _) and not has_room(@frames)
   longer = Message {
     first_line: @first_line,
@@ -222,6 +225,8 @@ spec fn Message.after(self, at: Stamp, frame: Frame) -> Scene {
     frames: @frames + [TimedFrame { time: at.time, frame }],
     is_out_of_step: @is_out_of_step or runs_ahead,
     has_run_ahead: @has_run_ahead or runs_ahead,
+    was_hurried: frame is :piece(_, _)
+      and (@was_hurried or not keeps_gap(@frames, at.time + tolerance)),
   }
 
   ended: Scene = if longer.is_out_of_step { :draining } else { :idle }

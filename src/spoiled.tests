@@ -50,7 +50,8 @@ data Place {
   received: Size,
   last_piece: Int? = none,
   gap: Int = 0,
-  has_junk: Bool = false,  // After that, the receiver's timing isn't judged.
+  has_junk: Bool = false,     // After that, the receiver's timing isn't judged.
+  was_hurried: Bool = false,  // Since the latest reply. Then the receiver may stay silent.
 }
 
 // Returns the fault that ends the message, if there is one.
@@ -68,6 +69,7 @@ fn Log.spoil(edit self, edit place: Place, edit timed: TimedFrame, spoil: Spoil)
       hasty = (try place.last_piece) + place.gap - 1
       if hasty < @stamp().time { return none }
       timed.time = hasty
+      place.was_hurried = true
       @expected.push(:fault(:too_soon(number, place.gap - 1, place.gap)))
     }
     (:skip, :piece(number, bytes)) => {
@@ -109,13 +111,15 @@ fn Log.add(edit self, message: Message) {
     spoil = if is_lost { Spoil.unspoiled } else { message.spoils.get(index) else :unspoiled }
     if @spoil(edit place, edit timed, spoil) is some(fault) {
       progress = Progress { first_line, received: place.received, length: message.size }
-      @expected += [Finding.fault(fault), :abandoned(progress)]
+      if not (place.was_hurried and fault is :no_reply(_)) { @expected.push(:fault(fault)) }
+      @expected.push(:abandoned(progress))
       is_lost = true
     }
 
     shift = timed.time - original.time
     @put_frame(timed)
     place.since = @stamp()
+    if timed.frame is :reply(_) { place.was_hurried = false }
     if timed.frame is :reply(:proceed(grant)) { place.gap = grant.gap() }
     if timed.frame is :piece(_, bytes) {
       place.received += bytes.size
