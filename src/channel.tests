@@ -137,6 +137,13 @@ test "nor for one that the sender didn't wait for, if it comes after a new messa
     == [:fault(:no_permission(1)), whole(1), :delivered(6, [0x3E])]
 }
 
+test "a wait isn't that reply, since another has to follow it" {
+  ahead = "{first} {one} {two} {three}"
+  expect findings_of("{ahead} {wait} 013E {go}").last() == :delivered(6, [0x3E])
+  expect findings_of("{ahead} {wait} {first} {go} {go} {one} {two} {three}")[3..]
+    == [whole(1), whole(6)]
+}
+
 test "that excuse ends when the reply comes, or with the timeout" {
   ahead = "{first} {one} {two} {three}"
   expect findings_of("{ahead} 013E +998000 {go}").last() == :delivered(5, [0x3E])
