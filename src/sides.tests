@@ -81,16 +81,28 @@ fn Receiver.hear_piece(edit self, number: Int, now: Int) {
   if @pieces_left > 0 and @block_size > 0 and @pieces_taken % @block_size == 0 { @grant() }
 }
 
-fn Receiver.poll(edit self, edit wire: Wire) {
+fn Receiver.flush(edit self, edit wire: Wire) {
   for reply in replace(edit @outbox, []) { wire.put(:receiver, reply) }
+}
+
+// Unless it has fallen behind, it holds back the grant after a wait until it's polled again.
+fn Receiver.poll(edit self, edit wire: Wire) {
+  if @outbox is [[0x31, ..], _] {
+    wire.put(:receiver, @outbox.remove(0))
+  } else {
+    @flush(edit wire)
+  }
 }
 
 type SenderMove = single | first(Message) | piece | two_pieces | skip | junk | pause | stall
 
-// Each move comes with whether the receiver is polled after it.
-fn against_any_sender(take receiver: Receiver, moves: [(SenderMove, Bool)]) -> Wire {
+// Two polls always empty the outbox.
+type Polls = Int where 0 <= it <= 2
+
+// Each move comes with how often the receiver is polled after it.
+fn against_any_sender(take receiver: Receiver, moves: [(SenderMove, Polls)]) -> Wire {
   var wire = Wire {}, number = 0
-  for (move, is_polled) in moves {
+  for (move, polls) in moves {
     match move {
       :single => {
         wire.put(:sender, [1, 0x3E])
@@ -110,21 +122,21 @@ fn against_any_sender(take receiver: Receiver, moves: [(SenderMove, Bool)]) -> W
       :junk => wire.put(:sender, [0xFF])
       :pause => wire.now += 2000
       :stall => {
-        receiver.poll(edit wire)
+        receiver.flush(edit wire)
         wire.now += timeout + Int(receiver.gap) * 1000
         receiver.pieces_left = 0
       }
     }
 
-    if is_polled { receiver.poll(edit wire) }
+    for _ in 0..polls { receiver.poll(edit wire) }
   }
 
-  receiver.poll(edit wire)
+  receiver.flush(edit wire)
   wire
 }
 
 // Few enough that the slowest receiver still replies in time.
-type SlowMoves = List<(SenderMove, Bool)> where it.size <= 60
+type SlowMoves = List<(SenderMove, Polls)> where it.size <= 60
 
 test "a prompt receiver that keeps the agreement is never blamed" (
   block_size: BlockSize,
@@ -134,7 +146,7 @@ test "a prompt receiver that keeps the agreement is never blamed" (
   moves: List<SenderMove>,
 ) {
   receiver = Receiver { block_size, gap, asks_to_wait, refuses }
-  expect not against_any_sender(receiver, moves.map(move => (move, true))).blames(:receiver)
+  expect not against_any_sender(receiver, moves.map(move => (move, Polls(2)))).blames(:receiver)
 }
 
 // It has room for every message. NOTES.md has the question of a refusal that crosses a new one.
