@@ -46,6 +46,7 @@
   block. The message is then abandoned. Once it does reply, that excuse is over.
 - If the sender goes on while a reply may be owed, that reply can still come within the timeout.
   Until one does, a reply with no message is nobody's fault, and a new message counts as restarted.
+  A wait isn't that reply, and starts the timeout again.
 - A reserved gap binds the sender to 127 ms.
 - Padding may have any value, or be absent.
 - A CAN FD frame of a checked pair, a time that runs backward within one direction of a pair, or a

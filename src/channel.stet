@@ -75,7 +75,7 @@ pub type Stage =
 
 pub type Channel {
   pub readonly stage: Stage = :unseen,
-  // When the sender last went on without waiting for a reply, if no reply has come since.
+  // Since when a reply that the sender didn't wait for has been owed. A wait only puts it off.
   pub readonly unanswered: Micros? = none,
 }
 
@@ -224,8 +224,8 @@ pub fn Channel.observe(edit self, at: Stamp, frame: Frame, limits: Limits) -> Li
   }
 
   expects_old_reply = @expects_old_reply(at.time, limits)
-  if frame is :reply(_) {
-    @unanswered = none
+  if frame is :reply(reply) {
+    @unanswered = if reply is :wait and expects_old_reply { at.time } else { none }
   } else if @stage is :receiving(transfer) and transfer.may_owe_reply() {
     @unanswered = at.time
   }

@@ -142,6 +142,10 @@ test "a wait isn't that reply, since another has to follow it" {
   expect findings_of("{ahead} {wait} 013E {go}").last() == :delivered(6, [0x3E])
   expect findings_of("{ahead} {wait} {first} {go} {go} {one} {two} {three}")[3..]
     == [whole(1), whole(6)]
+
+  // The timeout starts again with the wait.
+  expect findings_of("{ahead} +900000 {wait} 013E +998000 {go}").last() == :delivered(6, [0x3E])
+  expect findings_of("{ahead} +900000 {wait} 013E +998001 {go}").last() == :fault(:stray_reply)
 }
 
 test "that excuse ends when the reply comes, or with the timeout" {

@@ -209,6 +209,7 @@ pub spec fn Watch.after_frame(self, at: Stamp, frame: Frame, limits: Limits) -> 
     else => :draining
   }
 
+  if frame is :reply(:wait) and expects_old_reply { return Watch { scene, unanswered: at.time } }
   if frame is :reply(_) { return Watch { scene, unanswered: none } }
   if @scene is :open(message) and message.may_owe_reply() {
     return Watch { scene, unanswered: at.time }
