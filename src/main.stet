@@ -176,10 +176,15 @@ fn generate_log(hex: [Text], options: GenerateOptions, write: fn([u8]) fails io.
 
 fn main() -> u8 {
   // A bench script goes by the exit code. It's the verdict on the log, or 2 if anything failed.
+  claim cli.read called
   claim (result == 2 and cli.read never failed) == (io.with_stdout failed _)
   claim if result != 2 { check_log never failed and generate_log never failed }
   claim if result != 2 {
     after cli.read<Command>(_, _, _, _, _) returned :check(_, _) { check_log returned _ }
+  }
+
+  claim if result != 2 {
+    after cli.read<Command>(_, _, _, _, _) returned :generate(_, _) { generate_log returned _ }
   }
 
   claim every check_log(_, _, _) returned tally {
