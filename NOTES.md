@@ -7,13 +7,28 @@
 - **Does the minimum gap hold from the last piece of one block to the first of the next?** Stacks
   differ. Here it does, and the gap is the one in the newer reply.
 - **Does a reply that arrives in the middle of a block count as "the latest"?** Here it doesn't: the
-  standard tells a sender to ignore it, so it is the receiver's fault and binds nobody.
+  standard tells a sender to ignore it, so it is the receiver's fault and binds nobody. A sender that
+  obeys it can be blamed as well.
 - **How long may a side stay silent?** The brief gives no limit, but a stalled transfer has to be
-  somebody's fault. The default is the standard's one second.
+  somebody's fault. The default is the standard's one second. A sender that tries again at just that
+  time, or sooner, is blamed, and the silent receiver isn't. So `--timeout` has to be a little below
+  the stacks' own. `--tolerance` could apply here too, and doesn't.
+- **Does the sender have the gap on top of the timeout?** Here it does, so that a short `--timeout`
+  works with a long gap. ISO-TP's receiver gives up after a flat second. So if a piece comes after
+  1.1 s with a gap of 127 ms, such a receiver is blamed for its silence, and the sender isn't. The
+  alternative is a flat limit, which would always have to be longer than the gap.
 - **Which message is a reply for, if it crosses a new one?** A reply doesn't say. Here the first one
   to come is taken to be the one that was owed. So after a sender's fault, a receiver can still be
   blamed too: if it lags by a whole message, or if it refuses an old message and then takes the
-  pieces of a new one that the sender should have given up.
+  pieces of a new one that the sender should have given up. A faulty receiver can leave the very same
+  log. The alternative is not to judge a receiver's timing after a sender's fault until that
+  direction falls quiet, which would hide its real faults for that long.
+- **Was the logger stopped in the middle of a line?** Here a last line with no line break is taken
+  as it is, since logs written by hand often end so. If it lost whole bytes, the side that sent it
+  can be blamed for a short frame. The alternative is to refuse such a log.
+- **What shows that the logger was still running?** Here any data frame does, on any bus, and an error
+  frame doesn't. So if two loggers' files are joined, a message that the earlier one cut off becomes
+  a timeout. And a side that dies, leaving only error frames, gives exit code 3 and isn't named.
 
 ## Rules that must always hold
 1. A skipped piece number abandons that message. It is never reported as delivered.

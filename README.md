@@ -79,9 +79,10 @@ Proved of `check`, for every run of frames once their lines have been parsed:
   further, so padding never enters it. It is delivered as soon as it reaches that length.
 - Each fault, delivery and loss is found exactly when the frames show it, once, and with the right
   numbers. That covers blocks, gaps, timeouts and the end of the log.
-- A side is only blamed for being late, or for a frame of its own that the agreement forbids. In
-  each direction of a pair, the side that breaks it first is always blamed, unless a missed start is
-  reported there. After either, the excuses in NOTES.md can let a further fault go.
+- A side is only blamed for being late, or for a frame of its own that the agreement forbids, given
+  the message that the checker has under way. In each direction of a pair, the side that breaks it
+  first is always blamed, unless a missed start is reported there. After either, the excuses in
+  NOTES.md can let a further fault go.
 - A direction's frames show no fault and no missed start just when all of them keep the agreement.
 - If a direction's frames all keep the agreement, none is blamed, whenever the logger was started.
 - A frame goes to the right direction of its own pair, on its own bus, and changes no other. What's
@@ -107,12 +108,14 @@ Only tested:
   the lines' numbers on. Which pairs are the standard ones. That a usable log doesn't exit with 2.
 - All that's printed: the report's words and order, the identifier beside a side's name, the
   summary, and the generated lines with their identifiers. That `generate` reaches its last frame.
-- Which message a reply is for, when it crosses a new one. The proofs take it to be for the message
-  under way. Tests play a correct receiver, prompt or slow, against a sender that does anything, and
-  a correct sender against any receiver. NOTES.md has the cases that a log can't settle.
+- That one side's fault doesn't get the other blamed, as when a reply crosses a new message, or a
+  receiver loses a piece that came too soon. Tests play a correct receiver, prompt or slow, against a
+  sender that does anything, and a correct sender against any receiver. NOTES.md has the cases in
+  which it still can.
 
 Other tests spoil runs of generated messages in any number of places and expect the exact findings,
 compare interleaved pairs with each pair alone, and run a 5 MB message through the built program.
 
 Arithmetic and indexes that aren't proved safe are checked at run time. Each command handles about
-three million frames a second, and keeps only the messages under way in memory.
+three million frames a second. `check` keeps the messages under way in memory, and a small record for
+each direction that it has seen. `generate` keeps the payload.
