@@ -189,15 +189,10 @@ pub proof fn a_late_start_blames_nobody(log: Log, whole: Log) {
   decreases log.frames.size
   claim log.blames_nobody() and log.watch().trails(whole.watch())
 
-  a_log_is_judged_by_the_agreement(whole)
   if log.frames.last() is some((at, data)) {
     (before, whole_before) = (log.earlier(), whole.earlier())
     a_late_start_blames_nobody(before, whole_before)
     a_log_is_judged_by_the_agreement(whole_before)
-    prove before.quiet_since() >= whole_before.quiet_since()
-    prove if whole_before.unfinished().last() is some(last) {
-      last.time == whole_before.quiet_since()
-    }
 
     a_frame_after_a_late_start_blames_nobody(
       before.watch(),
