@@ -1,34 +1,7 @@
 # Notes
 
 ## Open questions
-- **Is the protocol ISO-TP?** The brief names none. Its words fit ISO 15765-2 on classic CAN with
-  normal addressing, so that is what the program speaks, and logs are in the format of `candump -L`.
-  CAN FD and extended or mixed addressing aren't supported.
-- **Does the minimum gap hold from the last piece of one block to the first of the next?** Stacks
-  differ. Here it does, and the gap is the one in the newer reply.
-- **Does a reply that arrives in the middle of a block count as "the latest"?** Here it doesn't: the
-  standard tells a sender to ignore it, so it is the receiver's fault and binds nobody. A sender that
-  obeys it can be blamed as well.
-- **How long may a side stay silent?** The brief gives no limit, but a stalled transfer has to be
-  somebody's fault. The default is the standard's one second. A sender that tries again at just that
-  time, or sooner, is blamed, and the silent receiver isn't. So `--timeout` has to be a little below
-  the stacks' own. `--tolerance` could apply here too, and doesn't.
-- **Does the sender have the gap on top of the timeout?** Here it does, so that a short `--timeout`
-  works with a long gap. ISO-TP's receiver gives up after a flat second. So if a piece comes after
-  1.1 s with a gap of 127 ms, such a receiver is blamed for its silence, and the sender isn't. The
-  alternative is a flat limit, which would always have to be longer than the gap.
-- **Which message is a reply for, if it crosses a new one?** A reply doesn't say. Here the first one
-  to come is taken to be the one that was owed. So after a sender's fault, a receiver can still be
-  blamed too: if it lags by a whole message, or if it refuses an old message and then takes the
-  pieces of a new one that the sender should have given up. A faulty receiver can leave the very same
-  log. The alternative is not to judge a receiver's timing after a sender's fault until that
-  direction falls quiet, which would hide its real faults for that long.
-- **Was the logger stopped in the middle of a line?** Here a last line with no line break is taken
-  as it is, since logs written by hand often end so. If it lost whole bytes, the side that sent it
-  can be blamed for a short frame. The alternative is to refuse such a log.
-- **What shows that the logger was still running?** Here any data frame does, on any bus, and an error
-  frame doesn't. So if two loggers' files are joined, a message that the earlier one cut off becomes
-  a timeout. And a side that dies, leaving only error frames, gives exit code 3 and isn't named.
+None.
 
 ## Rules that must always hold
 1. A skipped piece number abandons that message. It is never reported as delivered.
@@ -38,15 +11,23 @@
 5. Transfers between different address pairs are kept apart, however they interleave.
 6. The side that broke the agreement is named, and a side that kept it is never blamed.
 7. A log that couldn't be read, or in which nothing was checked, never passes.
+8. A log never passes while a frame in it went unread.
+9. A sender that waited the whole timeout for a reply is never blamed for starting again.
+10. `--gap-within-blocks` never hides a piece that came too soon inside a block, and never changes a
+    payload.
 
 ## Other rules
 - The log is taken to be complete. A frame that the logger lost looks like one that was never sent.
 - The checker measures a gap from one piece's timestamp to the next. The generator adds
   `--frame-time` to each gap, so that the bus is idle for all of it.
+- The gap also holds from the last piece of one block to the first of the next, and is the one in the
+  newer grant. With `check --gap-within-blocks`, the first piece after a grant that binds the sender
+  needn't keep any gap. A wait, or a reply that binds nobody, lifts nothing, and no timeout changes.
+- A reply in the middle of a block binds nobody, so a sender that obeys it can be blamed as well.
 - A profile's wait that's shorter than `--frame-time` lasts that long instead.
 - Times are kept in whole microseconds, and finer digits are dropped.
-- The sender's timeout is lengthened by the gap. Each wait restarts the receiver's, with no limit on
-  how many there are. A frame that's ignored restarts neither.
+- Each wait restarts the receiver's timeout, with no limit on how many there are. A frame that's
+  ignored restarts neither side's.
 - A timeout is reported at that direction's next frame, or at the end of the log if frames of any
   identifier show that the time ran out.
 - A piece or a reply with no message is nobody's fault if it may be the rest of one that began before

@@ -3,6 +3,7 @@
 `brakebench` works with long diagnostic messages sent over eight-byte CAN frames (ISO-TP, ISO
 15765-2, with normal addressing). `check` rebuilds the messages in a timed bench log, and says which
 side broke the agreement. `generate` prints a correct log for a payload and a receiver profile.
+It speaks classic CAN only, and not CAN FD or extended or mixed addressing.
 
 Build it with `stet release -o out/brakebench`, and put out/ on your PATH.
 
@@ -66,6 +67,17 @@ side may keep the other waiting, and `--tolerance` (0s) lets a gap fall short by
 | 2 | The command line or the input was unusable, or no frame belonged to a pair. |
 | 3 | Nobody was at fault, but a message was refused, or was cut off by the start or end of the log. |
 
+Where a log leaves room for doubt, the checker has these limits:
+- The sender has the gap on top of the timeout, so a receiver that gives up after ISO-TP's flat
+  second, on a piece that comes after 1.1 s with a gap of 127 ms, is blamed for its silence.
+- The first reply to come is taken for the one that was owed, so after a sender's fault, a receiver
+  that lags by a whole message, or whose refusal crosses a new one, can be blamed too.
+- A last line with no line break is taken as it is, so if the logger cut whole bytes off it, the side
+  that sent it can be blamed for a short frame.
+- Any data frame, on any bus, shows that the logger was running, and an error frame doesn't, so
+  joining two loggers' files can turn a cut-off message into a timeout, and a side that dies leaving
+  only error frames gives exit code 3 and isn't named.
+
 ## What's proved, and what's tested
 
 The proofs hold both commands to one statement of the agreement, in src/agreement.stet. What the
@@ -110,8 +122,8 @@ Only tested:
   summary, and the generated lines with their identifiers. That `generate` reaches its last frame.
 - That one side's fault doesn't get the other blamed, as when a reply crosses a new message, or a
   receiver loses a piece that came too soon. Tests play a correct receiver, prompt or slow, against a
-  sender that does anything, and a correct sender against any receiver. NOTES.md has the cases in
-  which it still can.
+  sender that does anything, and a correct sender against any receiver. The limits above have the
+  cases in which it still can.
 
 Other tests spoil runs of generated messages in any number of places and expect the exact findings,
 compare interleaved pairs with each pair alone, and run a 5 MB message through the built program.

@@ -149,7 +149,7 @@ test "a prompt receiver that keeps the agreement is never blamed" (
   expect not against_any_sender(receiver, moves.map(move => (move, Polls(2)))).blames(:receiver)
 }
 
-// It has room for every message. NOTES.md has the question of a refusal that crosses a new one.
+// It has room for every message. README.md has the limit of a refusal that crosses a new one.
 test "nor is a slow one, whose replies cross the sender's frames" (
   block_size: BlockSize,
   gap: GapMillis,
