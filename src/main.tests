@@ -89,6 +89,14 @@ test "a log that can't be checked never passes" with scenarios {
   })
 }
 
+test "frames behind a comment and a lone carriage return don't pass" with scenarios {
+  hidden = "(0.000000) can0 7E0#1016010203040506\r(0.001000) can0 7E0#2301020304050607"
+  with_tool(() => {
+    expect run_command("check", input: "# bench 4\r{hidden}\n(2.000000) can0 7E0#021003\n")
+      == refusal("line 1: a comment goes on after a carriage return; end lines with LF or CR LF")
+  })
+}
+
 // Each stretch of a log is on a pair of its own. x and y stand for its identifiers' last digits.
 table Stretch  | lines: Str {
   delivered    | "7Ex#013E"
