@@ -97,6 +97,45 @@ test "frames behind a comment and a lone carriage return don't pass" with scenar
   })
 }
 
+table Line    | text: Str {
+  checked     | "(0.0) can0 7E0#013E"
+  other       | "(0.0) can0 123#013E"
+  other_fd    | "(0.0) can0 123##0013E"
+  remote      | "(0.0) can0 7E0#R"
+  error_frame | "(0.0) can0 20000004#0004000000000000"
+  comment     | "# bench 4"
+  indented    | " #"
+  blank       | ""
+}
+
+table Ending | text: Str {
+  lf         | "\n"
+  cr_lf      | "\r\n"
+  cr         | "\r"
+  cr_space   | "\r \t"
+  cr_cr_lf   | "\r\r\n"
+  lf_cr      | "\n\r"
+}
+
+// Few enough that a log with lone carriage returns is often still readable.
+type Lines = List<(Line, Ending)> where it.size <= 6
+
+test "a log only passes if all its frames were read, however its lines end" (lines: Lines)
+    with scenarios {
+  log = lines.map(((line, ending)) => "{line.text}{ending.text}").join("") + Line.checked.text
+  checked = lines.count(((line, _)) => line is :checked) + 1
+  others = lines.count(((line, _)) => line is :other | :other_fd)
+  with_tool(() => {
+    result = run_command("check", input: log)
+    if result.exit_code == 2 {
+      expect lines.any(((_, ending)) => not ending.text.has('\n'))
+    } else {
+      expect result.exit_code == 0
+      expect result.stdout.ends_with("frames: {checked} checked, {others} of other identifiers\n")
+    }
+  })
+}
+
 // Each stretch of a log is on a pair of its own. x and y stand for its identifiers' last digits.
 table Stretch  | lines: Str {
   delivered    | "7Ex#013E"
