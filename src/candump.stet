@@ -21,6 +21,7 @@ pub table Problem | message: LogLine {
   bad_bus         | "the name of the bus must be printable ASCII"
   bad_id          | "the identifier must be 3 hex digits up to 7FF, or 8 up to 1FFFFFFF"
   bad_data        | "the data must be 0 to 8 bytes in hex"
+  lone_return     | "a comment goes on after a carriage return; end lines with LF or CR LF"
 }
 
 fn is_bus_name(name: [u8]) -> Bool { name.size > 0 and name.all(byte => byte is '!'..='~') }
@@ -29,7 +30,12 @@ fn is_bus_name(name: [u8]) -> Bool { name.size > 0 and name.all(byte => byte is 
 // frame or an error frame.
 pub fn parse(line: [u8]) -> Entry? {
   words = line.words().list()
-  if words.is_empty() or words[0].starts_with("#") { return none }
+  if words.is_empty() { return none }
+  if words[0].starts_with("#") {
+    // What follows a carriage return may be frames that were meant as lines of their own.
+    if line.trim().has('\r') { fail Problem.lone_return }
+    return none
+  }
 
   // Some versions of candump add whether the frame was received or transmitted.
   has_direction = words.size == 4 and (words[3] == "R" or words[3] == "T")

@@ -15,6 +15,11 @@ test "skips the lines that can't be part of a message" {
   expect parse("(0.0) can0 {each("7E0#R", "7E0#R8", "20000004#0004000000000000")}") is none
 }
 
+test "only white space may follow a carriage return in a comment" {
+  expect parse(each("# a\r", "# a\r\r \t", "\r# a")) is none
+  expect parse(each("#\ra", "# a\r# b", " # a\r \r(0.0) can0 7E0#013E\r")) fails :lone_return
+}
+
 test "a time has any number of decimals, and is kept in microseconds" {
   expect parse_time("(2)") == 2_000_000
   expect parse_time("(2.5)") == 2_500_000
