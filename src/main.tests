@@ -136,6 +136,30 @@ test "a log only passes if all its frames were read, however its lines end" (lin
   })
 }
 
+test "a frame may have a raw length after eight bytes, on any identifier" with scenarios {
+  log = """
+    # bench 4
+    (0.000000) can0 123#1122334455667788_E
+    (0.001000) can0 123#R8_9
+    (0.002000) can0 7E0#0701020304050607_f
+
+    """
+
+  stdout = """
+    line 4 (0.002000) can0 7E0:7E8 delivered 7 bytes from line 4: 01020304050607
+    messages: 1 delivered, 0 not delivered
+    faults: 0 by senders, 0 by receivers
+    frames: 1 checked, 1 of other identifiers
+
+    """
+
+  with_tool(() => {
+    expect run_command("check", input: log.replace("\n", "\r\n")) == CommandResult { stdout }
+    expect run_command("check", input: "(0.000000) can0 7E0#021003_E\n")
+      == refusal("line 1: the data must be 0 to 8 bytes in hex")
+  })
+}
+
 // Each stretch of a log is on a pair of its own. x and y stand for its identifiers' last digits.
 table Stretch  | lines: Str {
   delivered    | "7Ex#013E"
