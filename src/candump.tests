@@ -43,6 +43,38 @@ test "a line reads back as it was written" (time: Micros, id: CanId, data: Data)
     == Entry { time, bus: "can1", id, content: :classic(data) }
 }
 
+// On the bus, a length code of 9 to 15 means eight bytes too.
+type LengthCode = Int where 0 <= it <= 15
+
+test "every classic frame that candump can write is read" (
+  id: CanId,
+  bytes: [u8; 8],
+  code: LengthCode,
+) {
+  size = min(code, 8)
+  raw_length = if code > 8 { "_{each(code.hex(1), code.hex(1).upper_ascii())}" } else { "" }
+  ending = raw_length + each("", " R", " T")
+  expect parse("(0.0) can0 {id}#{format_bytes(bytes[..size])}{ending}")
+    == Entry { time: 0, bus: "can0", id, content: :classic(copy bytes[..size]) }
+  expect parse("(0.0) can0 {id}#R{size}{ending}") is none
+}
+
+test "and no other suffix is" {
+  full = each("1122334455667788", "R8")
+  for byte in 0..=255 {
+    if "9ABCDEFabcdef".bytes.has(u8(byte)) { continue }
+    expect parse(concat(["(0.0) can0 123#{full}_", [u8(byte)]])) fails :bad_data
+  }
+
+  for suffix in ["_", "_EE", "_0E", "__E", "_E_E", "_E00", "-E"] {
+    expect parse("(0.0) can0 123#{full}{suffix}") fails :bad_data
+  }
+
+  for body in ["", "11", "11223344556677", "112233445566778", "112233445566778899", "R", "R7"] {
+    expect parse("(0.0) can0 123#{body}_E") fails :bad_data
+  }
+}
+
 test "no line causes a panic" (junk: List<u8>) {
   (before, after) = each(("", ""), ("(", ") can0 7E0#00"), ("(0.0) can0 ", ""))
   _ = parse(concat([before, junk, after])) catch _ { return }
