@@ -33,7 +33,8 @@ bus's name and timing.
 
 The log is in the format of `candump -L`, in a file or on standard input. Blank lines and lines that
 begin with `#` are skipped. Lines end in LF or CR LF, and a comment in which anything but white space
-follows a carriage return can't be read.
+follows a carriage return can't be read. A raw length of `_9` to `_F` may follow eight bytes or `R8`,
+and is ignored.
 
     $ brakebench check --pair 760:768 bench.log
     line 7 (0.027500) can0 760:768 delivered 22 bytes from line 1: 0102030405060708090A0B0C0D0E0F10111213141516

@@ -2,7 +2,7 @@
 
 import codec
 import ./address { CanId }
-import ./frame { Data, Micros }
+import ./frame { Data, Micros, frame_size }
 
 const micros_per_second = 1_000_000
 
@@ -47,11 +47,19 @@ pub fn parse(line: [u8]) -> Entry? {
   if is_error_frame(id_digits) { return none }
 
   id = address.parse_id(id_digits) else fail Problem.bad_id
-  if body is ['R'] | ['R', '0'..='8'] { return none }
   if body.starts_with("#") { return Entry { time, bus, id, content: :can_fd } }
 
-  bytes = codec.from_hex(body) else fail Problem.bad_data
+  classic = without_raw_length(body)
+  if classic is ['R'] | ['R', '0'..='8'] { return none }
+  bytes = codec.from_hex(classic) else fail Problem.bad_data
   Entry { time, bus, id, content: :classic(Data.of(bytes) else fail Problem.bad_data) }
+}
+
+// A length code of 9 to 15 means eight bytes too. candump can add it after them, as in R8_E.
+fn without_raw_length(body: [u8]) -> [u8] {
+  if body is not [.., '_', '9' | 'A'..='F' | 'a'..='f'] { return body }
+  rest = body[..body.size - 2]
+  if rest.size == 2 * frame_size or rest == "R8" { rest } else { body }
 }
 
 fn is_error_frame(id_digits: [u8]) -> Bool {
