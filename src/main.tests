@@ -223,6 +223,58 @@ test "--tolerance allows for jitter in the log's times" with scenarios {
   })
 }
 
+test "a dead control unit is blamed, and not the tester that retries" with scenarios {
+  log = """
+    (0.000000) can0 7E0#1014010203040506
+    (1.000000) can0 7E0#1014010203040506
+    (2.000000) can0 7E0#1014010203040506
+    (3.000000) can0 7E8#300000
+    (3.001000) can0 7E0#210708090A0B0C0D
+    (3.002000) can0 7E0#220E0F1011121314
+    """
+
+  stdout = """
+    line 2 (1.000000) can0 7E0:7E8 FAULT by receiver 7E8: sent no reply in time after line 1 (0.000000)
+    line 2 (1.000000) can0 7E0:7E8 abandoned the message from line 1 after 6 of 20 bytes
+    line 3 (2.000000) can0 7E0:7E8 FAULT by receiver 7E8: sent no reply in time after line 2 (1.000000)
+    line 3 (2.000000) can0 7E0:7E8 abandoned the message from line 2 after 6 of 20 bytes
+    line 6 (3.002000) can0 7E0:7E8 delivered 20 bytes from line 3: 0102030405060708090A0B0C0D0E0F1011121314
+    messages: 1 delivered, 2 not delivered
+    faults: 0 by senders, 2 by receivers
+    frames: 6 checked, 0 of other identifiers
+
+    """
+
+  with_tool(() => {
+    expect run_command("check", input: log) == CommandResult { exit_code: 1, stdout }
+  })
+}
+
+test "a retry may be early by --tolerance, and no more" with scenarios {
+  log = """
+    (0.000000) can0 7E0#1014010203040506
+    (0.999000) can0 7E0#1014010203040506
+    (1.997999) can0 7E0#021003
+    """
+
+  stdout = """
+    line 2 (0.999000) can0 7E0:7E8 FAULT by receiver 7E8: sent no reply in time after line 1 (0.000000)
+    line 2 (0.999000) can0 7E0:7E8 abandoned the message from line 1 after 6 of 20 bytes
+    line 3 (1.997999) can0 7E0:7E8 FAULT by sender 7E0: began a new message before finishing the last
+    line 3 (1.997999) can0 7E0:7E8 abandoned the message from line 2 after 6 of 20 bytes
+    line 3 (1.997999) can0 7E0:7E8 delivered 2 bytes from line 3: 1003
+    messages: 1 delivered, 2 not delivered
+    faults: 1 by senders, 1 by receivers
+    frames: 3 checked, 0 of other identifiers
+
+    """
+
+  with_tool(() => {
+    expect run_command("check --tolerance 1ms", input: log)
+      == CommandResult { exit_code: 1, stdout }
+  })
+}
+
 test "other traffic shows that a silence outlasted --timeout" with scenarios {
   log = "(5.0) can0 7E0#1014010203040506\n(5.2) can0 123#00"
   stdout = """
