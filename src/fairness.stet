@@ -82,6 +82,24 @@ pub proof fn the_first_breaker_is_blamed(
   }
 }
 
+// A sender that has waited out the timeout for a reply is never blamed for starting again. By the
+// logger's clock, it may be early by the tolerance.
+pub proof fn a_sender_may_try_again(
+  watch: Watch,
+  from: Int,
+  at: Stamp,
+  data: Data,
+  limits: Limits,
+) {
+  require not has_room(watch.frames())
+  require watch.frames().last() is some(last)
+    and at.time + limits.tolerance >= last.time + limits.timeout
+
+  claim if decode(data) returns frame and frame is :single(_) | :first(_, _) {
+    not watch.blames(:sender, from, at, data, limits)
+  }
+}
+
 // At the end of the log, a side is only blamed for being late. It is, unless something excuses it.
 pub proof fn the_end_is_fair(watch: Watch, side: Side, end: Int, timeout: Int) {
   spec late = is_late(side, watch.frames(), end, timeout)

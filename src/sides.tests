@@ -160,7 +160,8 @@ test "nor is a slow one, whose replies cross the sender's frames" (
   expect not against_any_sender(receiver, moves).blames(:receiver)
 }
 
-// It sends as soon as it may, and reads a reply only while it's waiting for one.
+// It sends as soon as it may, and reads a reply only while it's waiting for one. If none comes, its
+// next message can be right at the deadline.
 type Sender {
   pieces_left: Int = 0,
   pieces_sent: Int = 0,
@@ -186,7 +187,7 @@ fn Sender.step(edit self, message: Message?, edit wire: Wire) {
     @pieces_sent += 1
     wire.put_piece(@pieces_sent)
     (@room, @pieces_left, @last_piece) = (@room - 1, @pieces_left - 1, wire.now)
-  } else if @pieces_left > 0 and wire.now < @deadline {
+  } else if @pieces_left > 0 and wire.now + 1000 < @deadline {
     return
   } else {
     if message is some(next) { wire.put_first(next.length) } else { wire.put(:sender, [1, 0x3E]) }
@@ -203,7 +204,15 @@ table Gap  | code: u8 {
   reserved | 0x80
 }
 
-type ReceiverMove = grant(BlockSize, Gap) | wait | refuse | unknown | short | stall | listen
+type ReceiverMove =
+  | grant(BlockSize, Gap)
+  | wait
+  | refuse
+  | unknown
+  | short
+  | stall
+  | stall_to_deadline
+  | listen
 
 // Each move comes with the message that the sender begins next, if it's free to.
 type ReceiverMoves = List<(ReceiverMove, Message?)>
@@ -220,6 +229,10 @@ test "a sender that keeps the agreement is never blamed" (moves: ReceiverMoves) 
       :short => [0x30]
       :stall => {
         if sender.room == 0 { wire.now += timeout }
+        continue
+      }
+      :stall_to_deadline => {
+        if sender.room == 0 { wire.now = max(wire.now, sender.deadline - 1000) }
         continue
       }
       :listen => continue
