@@ -9,7 +9,8 @@ None.
 3. Generated frames always respect the latest block size and minimum gap.
 4. Generated frames carry exactly the payload that was given.
 5. Transfers between different address pairs are kept apart, however they interleave.
-6. The side that broke the agreement is named, and a side that kept it is never blamed.
+6. The side that broke the agreement is named, and a side that kept it is never blamed. A receiver
+   counts as late if the sender starts again after waiting `--timeout` less `--tolerance` for it.
 7. A log that couldn't be read, or in which nothing was checked, never passes.
 8. A log never passes while a frame in it went unread.
 9. A sender that waited the whole timeout for a reply is never blamed for starting again.
@@ -33,6 +34,8 @@ None.
 - A piece or a reply with no message is nobody's fault if it may be the rest of one that began before
   the log, or that was abandoned. That ends when a new message begins, or when that direction has
   been quiet for the timeout. For a piece, the longest gap (127 ms) is added to that time.
+- A retry after `--timeout` less `--tolerance` is reported as a timeout, with the same excuses. As
+  after any timeout, no earlier reply is owed any more.
 - The frame at which a timeout is reported is never also a stray one. A run of stray pieces is one
   fault.
 - Once a sender has sent a piece without permission, sent a malformed frame or restarted a message,

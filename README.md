@@ -53,6 +53,9 @@ and is ignored.
 Repeat `--pair` for each pair to check, in both directions. Without it, the standard pairs are
 checked: 7E0 to 7E7 with 7E8 to 7EF, and 18DAxxyy with 18DAyyxx. `--timeout` (1s) is how long either
 side may keep the other waiting, and `--tolerance` (0s) lets a gap fall short by the logger's jitter.
+If a reply is due, a sender may begin a new message once it has waited `--timeout` less `--tolerance`,
+and the receiver then counts as late. A reply at exactly the timeout is in time, and `--tolerance`
+changes no other timeout.
 
 | Side | Is at fault for | And the message is |
 |-|-|-|

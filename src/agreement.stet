@@ -3,6 +3,7 @@
 //
 // `frames` are those of one message so far, from both sides.
 
+import ./channel { Limits }
 import ./frame { Grant, TimedFrame, listed_gap, required_gap }
 
 // The length that the first frame gave.
@@ -72,6 +73,21 @@ pub spec fn keeps_gap(frames: [TimedFrame], time: Int) -> Bool {
 pub spec fn is_overdue(frames: [TimedFrame], now: Int, timeout: Int) -> Bool {
   frames.last() is some(last)
     and now > last.time + timeout + if has_room(frames) { latest_gap(frames) } else { 0 }
+}
+
+// Whether the message has ended in a timeout by now. A reply at just the timeout is in time, but so
+// is a sender that gives up on it then, or within the tolerance, and starts again.
+pub spec fn has_timed_out(
+  frames: [TimedFrame],
+  now: Int,
+  starts_again: Bool,
+  limits: Limits,
+) -> Bool {
+  is_overdue(frames, now, limits.timeout)
+    or (starts_again
+      and not has_room(frames)
+      and frames.last() is some(last)
+      and now >= last.time + limits.timeout - limits.tolerance)
 }
 
 // The whole agreement: whether this may be the next frame. Between messages, `frames` is empty.

@@ -123,16 +123,20 @@ fn Track.observe(edit self, at: Stamp, content: Content, limits: Limits) -> List
   :classic(data) = content else fail Unusable.can_fd
   if at.time < @latest { fail Unusable.out_of_order }
   @channel.settle(at.time - @latest, frame.is_reply(data), limits)
-  overdue = @channel.advance(at.time, limits)
   @latest = at.time
 
-  decoded = frame.decode(data) catch defect { return overdue + @channel.observe_defect(defect) }
+  decoded = frame.decode(data) catch defect {
+    overdue = @channel.advance(at.time, begins_message: false, limits)
+    return overdue + @channel.observe_defect(defect)
+  }
+
+  overdue = @channel.advance(at.time, decoded.begins_message(), limits)
   overdue + @channel.observe(at, decoded, limits)
 }
 
 spec fn Bench.closes(self, seen: Observation) -> Bool {
   seen.at is none and every found: Finding {
-    lists(seen.findings, found, @watch(seen.route).end_shows(@end, @limits.timeout, found))
+    lists(seen.findings, found, @watch(seen.route).end_shows(@end, @limits, found))
   }
 }
 
@@ -144,7 +148,7 @@ pub fn Bench.finish(take self) -> List<Observation> {
 
   var observations = List<Observation>()
   for route, edit track in @tracks {
-    overdue = track.channel.advance(@end, @limits)
+    overdue = track.channel.advance(@end, begins_message: false, @limits)
     observations.push(Observation { at: none, route, findings: overdue + track.channel.finish() })
   }
 

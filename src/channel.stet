@@ -11,8 +11,10 @@ import ./judgment { Message, Scene, Watch, lists }
 import ./pacing { Pacing }
 
 pub data Limits {
-  timeout: Micros,    // How long either side may keep the other waiting.
-  tolerance: Micros,  // By how much a gap may fall short, to allow for the logger's jitter.
+  timeout: Micros,  // How long either side may keep the other waiting.
+  // By how much a gap, or the wait before a retry, may fall short, to allow for the logger's
+  // jitter.
+  tolerance: Micros,
 }
 
 // A long message that's under way.
@@ -50,10 +52,12 @@ fn Transfer.progress(self) -> Progress {
   Progress { first_line: @first_line, received: @assembly.payload.size, length: @assembly.length }
 }
 
-// The sender's time only starts to run out once the gap lets it send.
-fn Transfer.is_stalled(self, now: Micros, limits: Limits) -> Bool {
-  gap = if @pacing.awaits_reply() { 0 } else { @pacing.gap }
-  now - @last_step.time - gap > limits.timeout
+// The sender's time only starts to run out once the gap lets it send. The receiver's is also over
+// if the sender waits it out and then begins a new message.
+fn Transfer.is_stalled(self, now: Micros, begins_message: Bool, limits: Limits) -> Bool {
+  waited = now - @last_step.time
+  if not @pacing.awaits_reply() { return waited - @pacing.gap > limits.timeout }
+  if begins_message { waited >= limits.timeout - limits.tolerance } else { waited > limits.timeout }
 }
 
 // A receiver may have lost pieces that came out of step or too soon. Then its silence is no fault.
@@ -171,18 +175,24 @@ pub fn Channel.settle(edit self, quiet: Micros, is_reply: Bool, limits: Limits) 
   if @stage is :unseen | :draining and quiet - gap > limits.timeout { @stage = :idle }
 }
 
-// Abandons the message under way if its time has run out. Call this before each frame, and before
-// `finish`.
-pub fn Channel.advance(edit self, now: Micros, limits: Limits) -> List<Finding> {
+// Abandons the message under way if its time has run out. Call this before each frame, saying
+// whether that begins a message, and before `finish`.
+pub fn Channel.advance(
+  edit self,
+  now: Micros,
+  begins_message: Bool,
+  limits: Limits,
+) -> List<Finding> {
   spec before = (old self).watch()
   claim adds_nothing(old self, self, result)
-  claim @watch() == before.after_silence(now, limits.timeout)
+  claim @watch() == before.after_silence(now, begins_message, limits)
   claim every found: Finding {
-    lists(result, found, before.silence_shows(now, limits.timeout, found))
+    lists(result, found, before.silence_shows(now, begins_message, limits, found))
   }
 
   :receiving(transfer) = @stage else return []
-  if not transfer.is_stalled(now, limits) { return [] }
+  if not transfer.is_stalled(now, begins_message, limits) { return [] }
+  @unanswered = none  // It's too late for any reply that was owed.
   progress = transfer.progress()
   if transfer.stall_fault() is some(fault) { return @abandon(progress, fault) }
   @stage = :draining

@@ -1,11 +1,11 @@
 import codec
 import ./frame
 
-const limits = Limits { timeout: 1_000_000, tolerance: 0 }
+const standard = Limits { timeout: 1_000_000, tolerance: 0 }
 
 // Each word is a frame in hex, on a line of its own and 1 ms after the one before, or a pause such
 // as +500, which adds that many microseconds.
-fn findings_of(script: Str) -> List<Finding> {
+fn findings_of(script: Str, limits: Limits = standard) -> List<Finding> {
   var channel = Channel(), findings = List<Finding>(), at = Stamp { line: 0, time: 0 }, now = 0
   for word in script.words() {
     if word.strip_prefix("+") is some(pause) {
@@ -16,17 +16,18 @@ fn findings_of(script: Str) -> List<Finding> {
     now += 1000
     data = bytes_of(word)
     channel.settle(now - at.time, frame.is_reply(data), limits)
-    findings += channel.advance(now, limits)
     at = Stamp { line: at.line + 1, time: now }
     decoded = frame.decode(data) catch defect {
+      findings += channel.advance(now, begins_message: false, limits)
       findings += channel.observe_defect(defect)
       continue
     }
 
+    findings += channel.advance(now, decoded.begins_message(), limits)
     findings += channel.observe(at, decoded, limits)
   }
 
-  findings += channel.advance(now, limits)
+  findings += channel.advance(now, begins_message: false, limits)
   findings + channel.finish()
 }
 
@@ -214,6 +215,42 @@ test "a frame that's ignored doesn't restart the timeout" {
 test "a sender that tries again after the timeout isn't blamed" {
   expect findings_of("{first} +1000000 {first} {go} {one} {two} {three}")
     == [:fault(:no_reply(stamp(1))), :abandoned(after(6)), whole(2)]
+}
+
+const jittery = Limits { ..standard, tolerance: 2000 }
+
+test "nor is one that waits just the timeout, less the tolerance, since the latest step" {
+  (limits, enough) = each((standard, 999_000), (jittery, 997_000))
+  (opening, line, received) =
+    each((first, 1, 6), ("{first} {wait}", 2, 6), ("{first} {go_one} {one}", 3, 13))
+  again = each("013E", first)
+  expect findings_of("{opening} +{enough} {again}", limits)[..2]
+    == [:fault(:no_reply(stamp(line))), :abandoned(after(received))]
+  expect findings_of("{opening} +{enough - 1} {again}", limits)[..2]
+    == [:fault(:interrupted), :abandoned(after(received))]
+}
+
+test "such a retry has the excuses of a longer wait, and leaves no others" {
+  opening = each(
+    first,
+    "{first} {first}",
+    "{first} {one}",
+    "{first} 300205 {one} {two}",
+    "{first} {one} {wait}",
+  )
+  rest = each("013E {go}", "013E {one}", "{first} {go} {go} {one} {two} {three}")
+  expect findings_of("{opening} +{each(997_000, 999_000)} {rest}", jittery)
+    == findings_of("{opening} +999001 {rest}", jittery)
+}
+
+test "the tolerance changes no other timeout" {
+  expect findings_of("{first} +999000 {go} +999000 {one} {two} {three}", jittery) == [whole(1)]
+  expect findings_of("{first} +999001 {go}", jittery)[0] == :fault(:no_reply(stamp(1)))
+  expect findings_of("{first} +1000000", jittery) == [:cut_off(after(6))]
+  expect findings_of("{first} +999000 {one}", jittery)[0] == :fault(:no_permission(1))
+  expect findings_of("{first} {go} +999000 013E", jittery)[0] == :fault(:interrupted)
+  expect findings_of("{first} +999000 10160102", jittery)
+    == [:fault(:malformed(:short_first)), :cut_off(after(6))]
 }
 
 test "a receiver may give up on pieces that came out of step, but must answer a first frame" {

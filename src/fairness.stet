@@ -8,9 +8,7 @@ spec fn Watch.frames(self) -> [TimedFrame] {
   if @scene is :open(message) { message.frames } else { [] }
 }
 
-spec fn is_late(side: Side, frames: [TimedFrame], now: Int, timeout: Int) -> Bool {
-  is_overdue(frames, now, timeout) and (side is :sender) == has_room(frames)
-}
+spec fn has_turn(side: Side, frames: [TimedFrame]) -> Bool { (side is :sender) == has_room(frames) }
 
 spec fn is_from(side: Side, data: Data) -> Bool {
   (side is :receiver) == (data is [0x30..=0x3F, ..])
@@ -47,9 +45,10 @@ pub proof fn only_a_breaker_is_blamed(
   limits: Limits,
 ) {
   spec frames = watch.frames()
-  spec live = if is_overdue(frames, at.time, limits.timeout) { [] } else { frames }
+  spec is_late = has_timed_out(frames, at.time, is_new_message(data), limits)
+  spec live = if is_late { [] } else { frames }
   claim if watch.blames(side, from, at, data, limits) {
-    is_late(side, frames, at.time, limits.timeout)
+    (is_late and has_turn(side, frames))
       or (is_from(side, data) and not is_allowed(live, at, data, limits))
   }
 }
@@ -67,8 +66,8 @@ pub proof fn the_first_breaker_is_blamed(
   require watch.excuses_nobody() or watch == Watch {}
 
   spec frames = watch.frames()
-  spec is_breaker = if is_overdue(frames, at.time, limits.timeout) {
-    is_late(side, frames, at.time, limits.timeout)
+  spec is_breaker = if has_timed_out(frames, at.time, is_new_message(data), limits) {
+    has_turn(side, frames)
   } else {
     is_from(side, data) and not is_allowed(frames, at, data, limits)
   }
@@ -95,16 +94,35 @@ pub proof fn a_sender_may_try_again(
   require watch.frames().last() is some(last)
     and at.time + limits.tolerance >= last.time + limits.timeout
 
-  claim if decode(data) returns frame and frame is :single(_) | :first(_, _) {
-    not watch.blames(:sender, from, at, data, limits)
+  claim if is_new_message(data) { not watch.blames(:sender, from, at, data, limits) }
+}
+
+// That shows just what any longer wait would, and leaves no more excuses.
+pub proof fn a_retry_is_a_timeout(
+  watch: Watch,
+  from: Int,
+  at: Stamp,
+  later: Stamp,
+  data: Data,
+  limits: Limits,
+) {
+  require not has_room(watch.frames()) and is_new_message(data) and later.line == at.line
+  require watch.frames().last() is some(last)
+    and at.time + limits.tolerance >= last.time + limits.timeout
+    and later.time > last.time + limits.timeout
+
+  claim every found: Finding {
+    watch.shows(from, at, data, limits, found) == watch.shows(from, later, data, limits, found)
   }
+
+  claim watch.after(from, at, data, limits).excuses_nobody()
 }
 
 // At the end of the log, a side is only blamed for being late. It is, unless something excuses it.
-pub proof fn the_end_is_fair(watch: Watch, side: Side, end: Int, timeout: Int) {
-  spec late = is_late(side, watch.frames(), end, timeout)
+pub proof fn the_end_is_fair(watch: Watch, side: Side, end: Int, limits: Limits) {
+  spec late = is_overdue(watch.frames(), end, limits.timeout) and has_turn(side, watch.frames())
   spec is_blamed = any fault: Fault {
-    watch.end_shows(end, timeout, :fault(fault)) and blame(fault) == side
+    watch.end_shows(end, limits, :fault(fault)) and blame(fault) == side
   }
 
   claim if is_blamed { late }
@@ -112,7 +130,7 @@ pub proof fn the_end_is_fair(watch: Watch, side: Side, end: Int, timeout: Int) {
 
   if late and watch.excuses_nobody() and watch.scene is :open(message) {
     fault = message.lateness()
-    prove watch.end_shows(end, timeout, :fault(fault)) and blame(fault) == side
+    prove watch.end_shows(end, limits, :fault(fault)) and blame(fault) == side
   }
 }
 
@@ -294,7 +312,7 @@ spec fn Message.lateness(self) -> Fault {
 }
 
 spec fn Watch.breach(self, at: Stamp, data: Data, limits: Limits) -> Fault {
-  if @scene is :open(late) and is_overdue(late.frames, at.time, limits.timeout) {
+  if @scene is :open(late) and has_timed_out(late.frames, at.time, is_new_message(data), limits) {
     return late.lateness()
   }
 

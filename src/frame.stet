@@ -169,6 +169,8 @@ fn decode_reply(data: Data) -> Reply {
   }
 }
 
+pub fn Frame.begins_message(self) -> Bool { self is :single(_) | :first(_, _) }
+
 // Whether the frame's bytes are as many as its kind calls for.
 pub fn Frame.is_well_formed(self) -> Bool {
   match self {

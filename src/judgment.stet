@@ -4,8 +4,8 @@
 part fairness
 
 import ./agreement {
-  allows, announced, bytes_missing, carried, due_number, has_room, is_overdue, keeps_gap,
-  last_piece_time, latest_gap, latest_grant, piece_count,
+  allows, announced, bytes_missing, carried, due_number, has_room, has_timed_out, is_overdue,
+  keeps_gap, last_piece_time, latest_gap, latest_grant, piece_count,
 }
 import ./channel { Limits }
 import ./finding { Fault, Finding, Progress, Side, Stamp, blame }
@@ -47,6 +47,12 @@ spec fn Watch.expects_old_reply(self, now: Int, timeout: Int) -> Bool {
   @unanswered is some(since) and now <= since + timeout
 }
 
+// Whether the bytes are a single or a first frame.
+spec fn is_new_message(data: Data) -> Bool {
+  frame = decode(data) catch _ { return false }
+  frame is :single(_) | :first(_, _)
+}
+
 // A finding is listed once if it's shown, and otherwise not at all.
 pub spec fn lists(findings: [Finding], found: Finding, is_shown: Bool) -> Bool {
   findings.count_of(found) == if is_shown { 1 } else { 0 }
@@ -64,15 +70,21 @@ pub spec fn Watch.shows(
   limits: Limits,
   found: Finding,
 ) -> Bool {
-  if @silence_shows(at.time, limits.timeout, found) { return true }
-  later = @just_before(from, at.time, data, limits.timeout)
+  if @silence_shows(at.time, is_new_message(data), limits, found) { return true }
+  later = @just_before(from, at.time, data, limits)
   frame = decode(data) catch defect { return later.defect_shows(defect, found) }
   later.frame_shows(at, frame, limits, found)
 }
 
-pub spec fn Watch.silence_shows(self, now: Int, timeout: Int, found: Finding) -> Bool {
+pub spec fn Watch.silence_shows(
+  self,
+  now: Int,
+  starts_again: Bool,
+  limits: Limits,
+  found: Finding,
+) -> Bool {
   :open(message) = @scene else return false
-  is_overdue(message.frames, now, timeout) and match found {
+  has_timed_out(message.frames, now, starts_again, limits) and match found {
     :fault(:no_piece(since)) => since == message.last_step and has_room(message.frames)
     :fault(:no_reply(since)) => since == message.last_step
       and not has_room(message.frames)
@@ -155,9 +167,9 @@ pub spec fn Watch.defect_shows(self, defect: Defect, found: Finding) -> Bool {
   }
 }
 
-pub spec fn Watch.end_shows(self, end: Int, timeout: Int, found: Finding) -> Bool {
-  if @scene is :open(message) and is_overdue(message.frames, end, timeout) {
-    @silence_shows(end, timeout, found)
+pub spec fn Watch.end_shows(self, end: Int, limits: Limits, found: Finding) -> Bool {
+  if @scene is :open(message) and is_overdue(message.frames, end, limits.timeout) {
+    @silence_shows(end, starts_again: false, limits, found)
   } else {
     @cut_shows(found)
   }
@@ -170,13 +182,14 @@ pub spec fn Watch.cut_shows(self, found: Finding) -> Bool {
 // Each `after` function says what's remembered next.
 
 pub spec fn Watch.after(self, from: Int, at: Stamp, data: Data, limits: Limits) -> Watch {
-  later = @just_before(from, at.time, data, limits.timeout)
+  later = @just_before(from, at.time, data, limits)
   frame = decode(data) catch defect { return later.after_defect(defect) }
   later.after_frame(at, frame, limits)
 }
 
-spec fn Watch.just_before(self, from: Int, now: Int, data: Data, timeout: Int) -> Watch {
-  @after_quiet(now - from, is_from(:receiver, data), timeout).after_silence(now, timeout)
+spec fn Watch.just_before(self, from: Int, now: Int, data: Data, limits: Limits) -> Watch {
+  settled = @after_quiet(now - from, is_from(:receiver, data), limits.timeout)
+  settled.after_silence(now, is_new_message(data), limits)
 }
 
 pub spec fn Watch.after_quiet(self, quiet: Int, is_reply: Bool, timeout: Int) -> Watch {
@@ -184,9 +197,9 @@ pub spec fn Watch.after_quiet(self, quiet: Int, is_reply: Bool, timeout: Int) ->
   if @scene is not :open(_) and quiet > patience { Watch { ..self, scene: :idle } } else { self }
 }
 
-pub spec fn Watch.after_silence(self, now: Int, timeout: Int) -> Watch {
-  if @scene is :open(message) and is_overdue(message.frames, now, timeout) {
-    Watch { ..self, scene: :draining }
+pub spec fn Watch.after_silence(self, now: Int, starts_again: Bool, limits: Limits) -> Watch {
+  if @scene is :open(message) and has_timed_out(message.frames, now, starts_again, limits) {
+    Watch { scene: :draining, unanswered: none }
   } else {
     self
   }

@@ -23,7 +23,7 @@ type Command =
 data CheckOptions {
   pairs: List<Pair>,  // two identifiers that talk, as in 760:768, in place of the standard pairs
   timeout: Timeout = standard_timeout * 1us,  // how long either side may keep the other waiting
-  tolerance: Tolerance = 0s,  // let a gap fall short by this much, as in 100us
+  tolerance: Tolerance = 0s,  // let a gap or a retry be early by this much, as in 100us
 }
 
 type Timeout = Duration where it > 0s, "must be more than 0"
