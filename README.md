@@ -57,6 +57,9 @@ If a reply is due, a sender may begin a new message once it has waited `--timeou
 and the receiver then counts as late. A reply at exactly the timeout is in time, and `--tolerance`
 changes no other timeout.
 
+The minimum gap also holds from one block to the next. For stacks that send a block's first piece as
+soon as it's granted, `--gap-within-blocks` lets that piece keep no gap. `generate` always keeps it.
+
 | Side | Is at fault for | And the message is |
 |-|-|-|
 | sender | a wrong piece number, a short piece, a new message before the last is done, or going silent | abandoned |

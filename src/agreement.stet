@@ -38,6 +38,8 @@ pub spec fn latest_grant(frames: [TimedFrame]) -> Grant? {
 }
 
 pub spec fn pieces_since_grant(frames: [TimedFrame]) -> Int {
+  claim result >= 0
+
   last = frames.last() else return 0
   match last.frame {
     :reply(:proceed(_)) => 0
@@ -69,6 +71,12 @@ pub spec fn keeps_gap(frames: [TimedFrame], time: Int) -> Bool {
   time - previous >= latest_gap(frames)
 }
 
+// Whether a piece at this time breaks the gap, as far as the limits hold it to one.
+pub spec fn is_too_soon(frames: [TimedFrame], time: Int, limits: Limits) -> Bool {
+  is_exempt = limits.gap_within_blocks and pieces_since_grant(frames) == 0
+  not is_exempt and not keeps_gap(frames, time + limits.tolerance)
+}
+
 // Whether the side whose turn it is has run out of time. The sender has the gap on top.
 pub spec fn is_overdue(frames: [TimedFrame], now: Int, timeout: Int) -> Bool {
   frames.last() is some(last)
@@ -91,13 +99,13 @@ pub spec fn has_timed_out(
 }
 
 // The whole agreement: whether this may be the next frame. Between messages, `frames` is empty.
-pub spec fn allows(frames: [TimedFrame], next: TimedFrame, timeout: Int, tolerance: Int) -> Bool {
+pub spec fn allows(frames: [TimedFrame], next: TimedFrame, limits: Limits) -> Bool {
   if frames.is_empty() { return next.frame is :single(_) | :first(_, _) }
 
-  not is_overdue(frames, next.time, timeout) and match next.frame {
+  not is_overdue(frames, next.time, limits.timeout) and match next.frame {
     :single(_) | :first(_, _) => false
     :piece(number, bytes) => has_room(frames)
-      and keeps_gap(frames, next.time + tolerance)
+      and not is_too_soon(frames, next.time, limits)
       and number == due_number(frames)
       and bytes.size >= min(7, bytes_missing(frames))
     :reply(:proceed(grant)) => not has_room(frames) and listed_gap(grant.gap_code) is not none

@@ -15,6 +15,7 @@ pub data Limits {
   // By how much a gap, or the wait before a retry, may fall short, to allow for the logger's
   // jitter.
   tolerance: Micros,
+  gap_within_blocks: Bool = false,  // Whether a block's first piece needn't keep the gap.
 }
 
 // A long message that's under way.
@@ -35,6 +36,7 @@ pub type Transfer {
   claim @assembly.length == announced(@frames) and @assembly.pieces == piece_count(@frames)
   claim @assembly.is_complete() or @assembly.payload == carried(@frames)
   claim @pacing.gap == latest_gap(@frames) and @pacing.last_piece == last_piece_time(@frames)
+  claim @pacing.is_in_block == (pieces_since_grant(@frames) > 0)
   claim match @pacing.allowance {
     :nothing => not has_room(@frames)
     :pieces(left) => latest_grant(@frames) is some(grant)
@@ -334,7 +336,8 @@ fn Channel.add_piece(
     transfer.has_run_ahead = true
   }
 
-  if transfer.pacing.short_gap(at.time, limits.tolerance) is some(elapsed) {
+  owes_gap = transfer.pacing.is_in_block or not limits.gap_within_blocks
+  if owes_gap and transfer.pacing.short_gap(at.time, limits.tolerance) is some(elapsed) {
     findings.push(:fault(:too_soon(number, elapsed, transfer.pacing.gap)))
     transfer.was_hurried = true
   }

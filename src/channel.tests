@@ -166,6 +166,35 @@ test "each piece keeps the gap of the latest reply, even across a reply" {
     == [:fault(:too_soon(3, 2000, 3000)), whole(1)]
 }
 
+const within_blocks = Limits { ..standard, gap_within_blocks: true }
+
+test "with the gap only within blocks, the first piece after a grant needn't keep it" {
+  expect findings_of("{first} 300105 {one} {each("", wait)} 300205 {two} {three}", within_blocks)
+    == [:fault(:too_soon(3, 1000, 5000)), whole(1)]
+  expect findings_of("{first} {go_two} {one} {two} 300080 {three}", within_blocks)
+    == [:fault(:reserved_gap(0x80)), whole(1)]
+
+  // Once the sender is out of step, a grant binds it even in the middle of a block.
+  expect findings_of("{first} 300005 {one} FF 300005 {two} {three}", within_blocks)
+    == [:fault(:malformed(:unknown_kind)), :fault(:too_soon(3, 1000, 5000)), whole(1)]
+}
+
+test "a wait, or a reply that binds nobody, lifts no gap" {
+  script = each(
+    "{first} 300205 {one} +4000 {two} {wait} {three}",
+    "{first} 300005 {one} +4000 {two} 300005 {three}",
+    "{first} 300005 {one} +4000 {two} 30 {three}",
+  )
+  expect findings_of(script, within_blocks)[1..] == [:fault(:too_soon(3, 2000, 5000)), whole(1)]
+}
+
+test "a piece that needn't keep the gap has it on top of its timeout, and excuses no silence" {
+  expect findings_of("{first} 300105 {one} 300005 +1004000 {two} +4000 {three}", within_blocks)
+    == [whole(1)]
+  expect findings_of("{first} 300105 {one} 300105 {two} +2000000", within_blocks)
+    == [:fault(:no_reply(stamp(5))), :abandoned(after(20))]
+}
+
 test "a reserved gap is the receiver's fault, and binds the sender to 127 ms" {
   expect findings_of("{first} 300080 {one} +126000 {two} {three}")
     == [:fault(:reserved_gap(0x80)), :fault(:too_soon(3, 1000, 127_000)), whole(1)]

@@ -16,7 +16,7 @@ spec fn is_from(side: Side, data: Data) -> Bool {
 
 spec fn is_allowed(frames: [TimedFrame], at: Stamp, data: Data, limits: Limits) -> Bool {
   frame = decode(data) catch _ { return false }
-  allows(frames, TimedFrame { time: at.time, frame }, limits.timeout, limits.tolerance)
+  allows(frames, TimedFrame { time: at.time, frame }, limits)
 }
 
 spec fn Watch.blames(self, side: Side, from: Int, at: Stamp, data: Data, limits: Limits) -> Bool {

@@ -7,6 +7,7 @@ import ./agreement {
   allows, announced, carried, due_number, has_room, keeps_gap, last_piece_time, latest_gap,
   latest_grant, piece_count, pieces_since_grant,
 }
+import ./channel { Limits }
 import ./frame {
   Frame, Grant, Micros, Reply, TimedFrame, capacity, first_capacity, longest_gap, max_length,
   standard_timeout,
@@ -80,7 +81,10 @@ pub fn Generator.next(edit self) -> TimedFrame? {
 
   // Every frame keeps the whole agreement, timeouts included. So a single frame is only ever a
   // whole message, and a payload goes in one just if it fits.
-  claim if result is some(timed) { allows(before, timed, standard_timeout, 0) }
+  claim if result is some(timed) {
+    allows(before, timed, Limits { timeout: standard_timeout, tolerance: 0 })
+  }
+
   claim if result is some(timed) and before.is_empty() {
     (timed.frame is :single(_)) == (@payload.size <= 7)
   }

@@ -5,7 +5,7 @@ part fairness
 
 import ./agreement {
   allows, announced, bytes_missing, carried, due_number, has_room, has_timed_out, is_overdue,
-  keeps_gap, last_piece_time, latest_gap, latest_grant, piece_count,
+  is_too_soon, last_piece_time, latest_gap, latest_grant, piece_count,
 }
 import ./channel { Limits }
 import ./finding { Fault, Finding, Progress, Side, Stamp, blame }
@@ -115,7 +115,7 @@ pub spec fn Watch.frame_shows(
     }
     :draining => false
     :open(message) => match found {
-      :fault(fault) => message.is_fault(at.time, frame, limits.tolerance, fault)
+      :fault(fault) => message.is_fault(at.time, frame, limits, fault)
       :delivered(first_line, payload) => frame is :piece(number, bytes)
         and message.fits(number, bytes)
         and bytes_missing(message.frames) <= 7
@@ -124,7 +124,7 @@ pub spec fn Watch.frame_shows(
       :abandoned(progress) => message.has_reached(progress) and match frame {
         :single(_) | :first(_, _) => true
         :piece(number, bytes) => not message.fits(number, bytes)
-        :reply(_) => message.is_fault(at.time, frame, limits.tolerance, :late_refusal)
+        :reply(_) => message.is_fault(at.time, frame, limits, :late_refusal)
       }
       :refused(progress) => message.has_reached(progress)
         and frame is :reply(:overflow)
@@ -135,12 +135,12 @@ pub spec fn Watch.frame_shows(
   }
 }
 
-spec fn Message.is_fault(self, time: Int, frame: Frame, tolerance: Int, fault: Fault) -> Bool {
+spec fn Message.is_fault(self, time: Int, frame: Frame, limits: Limits, fault: Fault) -> Bool {
   match (frame, fault) {
     (:single(_) | :first(_, _), :interrupted) => true
     (:piece(number, _), :no_permission(named)) => named == number and not has_room(@frames)
     (:piece(number, _), :too_soon(named, elapsed, gap)) => named == number
-      and not keeps_gap(@frames, time + tolerance)
+      and is_too_soon(@frames, time, limits)
       and last_piece_time(@frames) == time - elapsed
       and gap == latest_gap(@frames)
     (:piece(number, _), :misfit(:wrong_number(due, named))) =>
@@ -216,7 +216,7 @@ pub spec fn Watch.after_frame(self, at: Stamp, frame: Frame, limits: Limits) -> 
       has_run_ahead: false,
       was_hurried: false,
     })
-    (:open(message), _) => message.after(at, frame, limits.tolerance)
+    (:open(message), _) => message.after(at, frame, limits)
     (_, :single(_)) => :idle
     (:idle, :reply(_)) if not expects_old_reply => :idle
     else => :draining
@@ -231,7 +231,7 @@ pub spec fn Watch.after_frame(self, at: Stamp, frame: Frame, limits: Limits) -> 
   Watch { ..self, scene }
 }
 
-spec fn Message.after(self, at: Stamp, frame: Frame, tolerance: Int) -> Scene {
+spec fn Message.after(self, at: Stamp, frame: Frame, limits: Limits) -> Scene {
   runs_ahead = frame is :piece(_, _) and not has_room(@frames)
   longer = Message {
     first_line: @first_line,
@@ -239,8 +239,7 @@ spec fn Message.after(self, at: Stamp, frame: Frame, tolerance: Int) -> Scene {
     frames: @frames + [TimedFrame { time: at.time, frame }],
     is_out_of_step: @is_out_of_step or runs_ahead,
     has_run_ahead: @has_run_ahead or runs_ahead,
-    was_hurried: frame is :piece(_, _)
-      and (@was_hurried or not keeps_gap(@frames, at.time + tolerance)),
+    was_hurried: frame is :piece(_, _) and (@was_hurried or is_too_soon(@frames, at.time, limits)),
   }
 
   ended: Scene = if longer.is_out_of_step { :draining } else { :idle }

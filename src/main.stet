@@ -24,6 +24,7 @@ data CheckOptions {
   pairs: List<Pair>,  // two identifiers that talk, as in 760:768, in place of the standard pairs
   timeout: Timeout = standard_timeout * 1us,  // how long either side may keep the other waiting
   tolerance: Tolerance = 0s,  // let a gap or a retry be early by this much, as in 100us
+  gap_within_blocks: Bool,  // let the first piece of each block come with no gap
 }
 
 type Timeout = Duration where it > 0s, "must be more than 0"
@@ -104,7 +105,12 @@ fn check_log(log: Path?, options: CheckOptions, write: fn([u8]) fails io.Error) 
     fail Trouble { message: system.unquoted_line("{e.id} is in more than one pair") }
   }
 
-  limits = Limits { timeout: options.timeout.micros(), tolerance: options.tolerance.micros() }
+  limits = Limits {
+    timeout: options.timeout.micros(),
+    tolerance: options.tolerance.micros(),
+    gap_within_blocks: options.gap_within_blocks,
+  }
+
   var bench = Bench(pairing, limits), tally = Tally(), line_number = 0
   io.reader_or_stdin(log).each_line(line => {
     line_number += 1

@@ -223,6 +223,69 @@ test "--tolerance allows for jitter in the log's times" with scenarios {
   })
 }
 
+test "--gap-within-blocks lets a block's first piece come at once, but not its second"
+    with scenarios {
+  blocks = """
+    (0.001000) can0 7E8#300214
+    (0.002000) can0 7E0#210708090A0B0C0D
+    (0.022000) can0 7E0#220E0F1011121314
+    (0.023000) can0 7E8#300214
+    (0.024000) can0 7E0#2315161718191A1B
+    """
+
+  prompt = "(0.000000) can0 7E0#101B010203040506\n{blocks}"
+  prompt_report = """
+    line 6 (0.024000) can0 7E0:7E8 delivered 27 bytes from line 1: 0102030405060708090A0B0C0D0E0F101112131415161718191A1B
+    messages: 1 delivered, 0 not delivered
+    faults: 0 by senders, 0 by receivers
+    frames: 6 checked, 0 of other identifiers
+
+    """
+
+  hasty = "(0.000000) can0 7E0#1022010203040506\n{blocks}\n(0.025000) can0 7E0#241C1D1E1F202122"
+  hasty_report = """
+    line 7 (0.025000) can0 7E0:7E8 FAULT by sender 7E0: sent piece 4 after 1ms, but the minimum gap is 20ms
+    line 7 (0.025000) can0 7E0:7E8 delivered 34 bytes from line 1: 0102030405060708090A0B0C0D0E0F101112131415161718191A1B1C1D1E1F202122
+    messages: 1 delivered, 0 not delivered
+    faults: 1 by senders, 0 by receivers
+    frames: 7 checked, 0 of other identifiers
+
+    """
+
+  with_tool(() => {
+    expect run_command("check", input: prompt).exit_code == 1
+    expect run_command("check --gap-within-blocks", input: prompt)
+      == CommandResult { stdout: prompt_report }
+    expect run_command("check --gap-within-blocks", input: hasty)
+      == CommandResult { exit_code: 1, stdout: hasty_report }
+  })
+}
+
+test "--gap-within-blocks lifts nothing after a reply in the middle of a block" with scenarios {
+  log = """
+    (0.000000) can0 7E0#1014010203040506
+    (0.001000) can0 7E8#300014
+    (0.002000) can0 7E0#210708090A0B0C0D
+    (0.003000) can0 7E8#300014
+    (0.004000) can0 7E0#220E0F1011121314
+    """
+
+  stdout = """
+    line 4 (0.003000) can0 7E0:7E8 FAULT by receiver 7E8: replied in the middle of a block
+    line 5 (0.004000) can0 7E0:7E8 FAULT by sender 7E0: sent piece 2 after 2ms, but the minimum gap is 20ms
+    line 5 (0.004000) can0 7E0:7E8 delivered 20 bytes from line 1: 0102030405060708090A0B0C0D0E0F1011121314
+    messages: 1 delivered, 0 not delivered
+    faults: 1 by senders, 1 by receivers
+    frames: 5 checked, 0 of other identifiers
+
+    """
+
+  with_tool(() => {
+    expect run_command("check --gap-within-blocks", input: log)
+      == CommandResult { exit_code: 1, stdout }
+  })
+}
+
 test "a dead control unit is blamed, and not the tester that retries" with scenarios {
   log = """
     (0.000000) can0 7E0#1014010203040506
