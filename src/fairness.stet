@@ -305,6 +305,46 @@ proof fn a_frame_is_judged_by_the_agreement(
   }
 }
 
+spec fn Log.switched(self, gap_within_blocks: Bool) -> Log {
+  Log { ..self, limits: Limits { ..@limits, gap_within_blocks } }
+}
+
+spec fn Log.shows_next(self, at: Stamp, data: Data, found: Finding) -> Bool {
+  @watch().shows(@quiet_since(), at, data, @limits, found)
+}
+
+// Whatever has gone before, all that --gap-within-blocks hides is the gap before a block's first
+// piece. All that it adds is a missing reply, which such a piece would have excused.
+pub proof fn the_switch_only_spares_first_pieces(log: Log, at: Stamp, data: Data, found: Finding) {
+  spec is_found_with = log.switched(true).shows_next(at, data, found)
+  spec is_found_without = log.switched(false).shows_next(at, data, found)
+  claim if is_found_without and not is_found_with {
+    found is :fault(:too_soon(_, _, _))
+      and pieces_since_grant(log.switched(false).watch().frames()) == 0
+  }
+
+  claim if is_found_with and not is_found_without { found is :fault(:no_reply(_)) }
+
+  the_switch_follows_the_same_message(log)
+}
+
+// The two differ at most in that the other excuses a silence, after a piece that came too soon.
+spec fn Watch.is_no_more_hurried_than(self, other: Watch) -> Bool {
+  if @scene is :open(message) and other.scene is :open(hurried) and hurried.was_hurried {
+    Watch { ..self, scene: :open(Message { ..message, was_hurried: true }) } == other
+  } else {
+    self == other
+  }
+}
+
+proof fn the_switch_follows_the_same_message(log: Log) {
+  decreases log.frames.size
+  claim log.switched(true).watch().is_no_more_hurried_than(log.switched(false).watch())
+  claim if log.switched(false).watch().scene is :open(message) { bytes_missing(message.frames) > 0 }
+
+  if not log.frames.is_empty() { the_switch_follows_the_same_message(log.earlier()) }
+}
+
 // These two only tell the prover which fault to look for. No claim rests on them.
 
 spec fn Message.lateness(self) -> Fault {

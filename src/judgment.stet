@@ -5,7 +5,7 @@ part fairness
 
 import ./agreement {
   allows, announced, bytes_missing, carried, due_number, has_room, has_timed_out, is_overdue,
-  is_too_soon, last_piece_time, latest_gap, latest_grant, piece_count,
+  is_too_soon, last_piece_time, latest_gap, latest_grant, piece_count, pieces_since_grant,
 }
 import ./channel { Limits }
 import ./finding { Fault, Finding, Progress, Side, Stamp, blame }

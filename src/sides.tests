@@ -24,8 +24,8 @@ fn Wire.put_piece(edit self, number: Int) {
   @put(:sender, [u8(0x20 + number % 16), 0, 0, 0, 0, 0, 0, 0])
 }
 
-fn Wire.blames(self, side: Side) -> Bool {
-  var checker = Bench(Pairing([]), Limits { timeout, tolerance: 0 })
+fn Wire.blames(self, side: Side, gap_within_blocks: Bool) -> Bool {
+  var checker = Bench(Pairing([]), Limits { timeout, tolerance: 0, gap_within_blocks })
   var observations = List<bench.Observation>()
   for line, entry in @entries {
     observations.push(checker.observe(line, entry) else continue)
@@ -51,6 +51,7 @@ type GapMillis = u8 where it <= 3
 type Receiver {
   block_size: BlockSize,
   gap: GapMillis,
+  gap_within_blocks: Bool,
   asks_to_wait: Bool,
   refuses: Message?,
   pieces_left: Int = 0,
@@ -62,6 +63,7 @@ type Receiver {
 fn Receiver.grant(edit self) {
   if @asks_to_wait { @outbox.push([0x31, 0, 0]) }
   @outbox.push([0x30, @block_size, @gap])
+  if @gap_within_blocks { @ready_at = 0 }
 }
 
 fn Receiver.hear_first(edit self, message: Message) {
@@ -144,9 +146,11 @@ test "a prompt receiver that keeps the agreement is never blamed" (
   asks_to_wait: Bool,
   refuses: Message?,
   moves: List<SenderMove>,
+  gap_within_blocks: Bool,
 ) {
-  receiver = Receiver { block_size, gap, asks_to_wait, refuses }
-  expect not against_any_sender(receiver, moves.map(move => (move, Polls(2)))).blames(:receiver)
+  receiver = Receiver { block_size, gap, gap_within_blocks, asks_to_wait, refuses }
+  wire = against_any_sender(receiver, moves.map(move => (move, Polls(2))))
+  expect not wire.blames(:receiver, gap_within_blocks)
 }
 
 // It has room for every message. README.md has the limit of a refusal that crosses a new one.
@@ -155,14 +159,16 @@ test "nor is a slow one, whose replies cross the sender's frames" (
   gap: GapMillis,
   asks_to_wait: Bool,
   moves: SlowMoves,
+  gap_within_blocks: Bool,
 ) {
-  receiver = Receiver { block_size, gap, asks_to_wait, refuses: none }
-  expect not against_any_sender(receiver, moves).blames(:receiver)
+  receiver = Receiver { block_size, gap, gap_within_blocks, asks_to_wait, refuses: none }
+  expect not against_any_sender(receiver, moves).blames(:receiver, gap_within_blocks)
 }
 
 // It sends as soon as it may, and reads a reply only while it's waiting for one. If none comes, its
 // next message can be right at the deadline.
 type Sender {
+  gap_within_blocks: Bool,
   pieces_left: Int = 0,
   pieces_sent: Int = 0,
   room: Int = 0,
@@ -179,6 +185,7 @@ fn Sender.hear(edit self, reply: Data, now: Int) {
   if status != 0x30 { return }
   @room = if block_size == 0 { @pieces_left } else { min(Int(block_size), @pieces_left) }
   @gap = min(Int(gap_code), 127) * 1000
+  if @gap_within_blocks { @last_piece = -timeout }
 }
 
 fn Sender.step(edit self, message: Message?, edit wire: Wire) {
@@ -191,7 +198,7 @@ fn Sender.step(edit self, message: Message?, edit wire: Wire) {
     return
   } else {
     if message is some(next) { wire.put_first(next.length) } else { wire.put(:sender, [1, 0x3E]) }
-    self = Sender { pieces_left: message?.pieces else 0 }
+    self = Sender { gap_within_blocks: @gap_within_blocks, pieces_left: message?.pieces else 0 }
   }
 
   @deadline = wire.now + timeout
@@ -217,8 +224,11 @@ type ReceiverMove =
 // Each move comes with the message that the sender begins next, if it's free to.
 type ReceiverMoves = List<(ReceiverMove, Message?)>
 
-test "a sender that keeps the agreement is never blamed" (moves: ReceiverMoves) {
-  var wire = Wire {}, sender = Sender {}
+test "a sender that keeps the agreement is never blamed" (
+  moves: ReceiverMoves,
+  gap_within_blocks: Bool,
+) {
+  var wire = Wire {}, sender = Sender { gap_within_blocks }
   for (move, message) in moves {
     sender.step(message, edit wire)
     reply: Data = match move {
@@ -242,5 +252,5 @@ test "a sender that keeps the agreement is never blamed" (moves: ReceiverMoves) 
     sender.hear(reply, wire.now)
   }
 
-  expect not wire.blames(:sender)
+  expect not wire.blames(:sender, gap_within_blocks)
 }
