@@ -1,7 +1,9 @@
 # Notes
 
 ## Open questions
-None.
+- **May a retry cross a reply that came at the last moment?** Here it may not. A reply at exactly the
+  timeout is in time, so no reply is due any more, and a new message just after it is the sender's
+  fault, even if the sender had already given up. The alternative is to blame nobody for that.
 
 ## Rules that must always hold
 1. A skipped piece number abandons that message. It is never reported as delivered.

@@ -32,9 +32,9 @@ bus's name and timing.
 ## Checking a log
 
 The log is in the format of `candump -L`, in a file or on standard input. Blank lines and lines that
-begin with `#` are skipped. Lines end in LF or CR LF, and a comment in which anything but white space
-follows a carriage return can't be read. A raw length of `_9` to `_F` may follow eight bytes or `R8`,
-and is ignored.
+begin with `#` are skipped. Lines end in LF or CR LF, and a comment in which anything but white
+space follows a carriage return can't be read. A raw length of `_9` to `_F` may follow eight bytes
+or `R8`, and is ignored.
 
     $ brakebench check --pair 760:768 bench.log
     line 7 (0.027500) can0 760:768 delivered 22 bytes from line 1: 0102030405060708090A0B0C0D0E0F10111213141516
@@ -52,10 +52,10 @@ and is ignored.
 
 Repeat `--pair` for each pair to check, in both directions. Without it, the standard pairs are
 checked: 7E0 to 7E7 with 7E8 to 7EF, and 18DAxxyy with 18DAyyxx. `--timeout` (1s) is how long either
-side may keep the other waiting, and `--tolerance` (0s) lets a gap fall short by the logger's jitter.
-If a reply is due, a sender may begin a new message once it has waited `--timeout` less `--tolerance`,
-and the receiver then counts as late. A reply at exactly the timeout is in time, and `--tolerance`
-changes no other timeout.
+side may keep the other waiting, and `--tolerance` (0s) lets a gap fall short by the logger's
+jitter. If a reply is due, a sender may begin a new message once it has waited `--timeout` less
+`--tolerance`, and the receiver then counts as late. A reply at exactly the timeout is in time, and
+`--tolerance` changes no other timeout.
 
 The minimum gap also holds from one block to the next. For stacks that send a block's first piece as
 soon as it's granted, `--gap-within-blocks` lets that piece keep no gap. `generate` always keeps it.
@@ -80,8 +80,8 @@ Where a log leaves room for doubt, the checker has these limits:
   second, on a piece that comes after 1.1 s with a gap of 127 ms, is blamed for its silence.
 - The first reply to come is taken for the one that was owed, so after a sender's fault, a receiver
   that lags by a whole message, or whose refusal crosses a new one, can be blamed too.
-- A last line with no line break is taken as it is, so if the logger cut whole bytes off it, the side
-  that sent it can be blamed for a short frame.
+- A last line with no line break is taken as it is, so if the logger cut whole bytes off it, the
+  side that sent it can be blamed for a short frame.
 - Any data frame, on any bus, shows that the logger was running, and an error frame doesn't, so
   joining two loggers' files can turn a cut-off message into a timeout, and a side that dies leaving
   only error frames gives exit code 3 and isn't named.
@@ -103,6 +103,11 @@ Proved of `check`, for every run of frames once their lines have been parsed:
   the message that the checker has under way. In each direction of a pair, the side that breaks it
   first is always blamed, unless a missed start is reported there. After either, the excuses in
   NOTES.md can let a further fault go.
+- If a reply is due, a sender that has waited `--timeout` less `--tolerance` since the message's
+  latest step is never blamed for starting again. What's found at that frame is what any longer wait
+  shows.
+- `--gap-within-blocks` hides no finding at any frame but that a block's first piece came too soon,
+  and adds none but a missing reply that such a piece would have excused. So it changes no payload.
 - A direction's frames show no fault and no missed start just when all of them keep the agreement.
 - If a direction's frames all keep the agreement, none is blamed, whenever the logger was started.
 - A frame goes to the right direction of its own pair, on its own bus, and changes no other. What's
@@ -124,8 +129,9 @@ Proved of both:
   encoded, apart from the padding after a short piece.
 
 Only tested:
-- Parsing a log's lines, and which are skipped. Parsing the command line, and passing its values and
-  the lines' numbers on. Which pairs are the standard ones. That a usable log doesn't exit with 2.
+- Parsing a log's lines, and which are skipped, so that no frame goes unread. Parsing the command
+  line, and passing its values and the lines' numbers on. Which pairs are the standard ones. That a
+  usable log doesn't exit with 2.
 - All that's printed: the report's words and order, the identifier beside a side's name, the
   summary, and the generated lines with their identifiers. That `generate` reaches its last frame.
 - That one side's fault doesn't get the other blamed, as when a reply crosses a new message, or a
