@@ -1,9 +1,7 @@
 # Notes
 
 ## Open questions
-- **May a retry cross a reply that came at the last moment?** Here it may not. A reply at exactly the
-  timeout is in time, so no reply is due any more, and a new message just after it is the sender's
-  fault, even if the sender had already given up. The alternative is to blame nobody for that.
+None.
 
 ## Rules that must always hold
 1. A skipped piece number abandons that message. It is never reported as delivered.
@@ -18,6 +16,10 @@
 9. A sender that waited the whole timeout for a reply is never blamed for starting again.
 10. `--gap-within-blocks` never hides a piece that came too soon inside a block, and never changes a
     payload.
+11. Terms only add faults. They never change a payload, or hide any other finding.
+12. A side that keeps its terms is never blamed for them, and a log in which one is broken never
+    passes.
+13. Frames generated under terms always keep them.
 
 ## Other rules
 - The log is taken to be complete. A frame that the logger lost looks like one that was never sent.
@@ -29,8 +31,8 @@
 - A reply in the middle of a block binds nobody, so a sender that obeys it can be blamed as well.
 - A profile's wait that's shorter than `--frame-time` lasts that long instead.
 - Times are kept in whole microseconds, and finer digits are dropped.
-- Each wait restarts the receiver's timeout, with no limit on how many there are. A frame that's
-  ignored restarts neither side's.
+- Each wait restarts the receiver's timeout, and only a `waits` term limits how many there are. A
+  frame that's ignored restarts neither side's.
 - A timeout is reported at that direction's next frame, or at the end of the log if frames of any
   identifier show that the time ran out.
 - A piece or a reply with no message is nobody's fault if it may be the rest of one that began before
@@ -49,7 +51,16 @@
   Until one does, a reply with no message is nobody's fault, and a new message counts as restarted.
   A wait isn't that reply, and starts the timeout again.
 - A reserved gap binds the sender to 127 ms.
-- Padding may have any value, or be absent.
+- Unless a `padding` term binds its side, padding may have any value, or be absent.
 - A CAN FD frame of a checked pair, a time that runs backward within one direction of a pair, or a
   line that can't be read stops the check with exit code 2 and no summary.
 - Remote frames and error frames are skipped, and aren't counted.
+- A terms file with only comments and blank lines counts as empty. As in a log, a comment can't go on
+  after a carriage return.
+- A term's time begins with a digit and has a unit, as in 500us, 2.5ms or 1s, unless it's 0.
+- A malformed frame isn't judged by any term, but it is a checked frame of its identifier. A piece
+  that's short or has the wrong number isn't malformed, and is judged.
+- Only a grant or the end of the message ends a run of waits. A frame that's ignored doesn't.
+- For `delay`, a piece always has the gap on top, even the first of a message, and even with
+  `--gap-within-blocks`.
+- `generate` never changes a time or an answer to keep a term, and judges `delay` with no tolerance.

@@ -80,6 +80,8 @@ Where a log leaves room for doubt, the checker has these limits:
   second, on a piece that comes after 1.1 s with a gap of 127 ms, is blamed for its silence.
 - The first reply to come is taken for the one that was owed, so after a sender's fault, a receiver
   that lags by a whole message, or whose refusal crosses a new one, can be blamed too.
+- A reply at exactly the timeout is in time, so a retry that crosses a last-moment reply is the
+  sender's fault, even if the sender had already given up.
 - A last line with no line break is taken as it is, so if the logger cut whole bytes off it, the
   side that sent it can be blamed for a short frame.
 - Any data frame, on any bus, shows that the logger was running, and an error frame doesn't, so
