@@ -1,0 +1,87 @@
+// What a car maker asks of each unit beyond ISO-TP, written as in 768 delay=25ms block=4..16.
+
+import codec
+import time
+import ./address { CanId }
+import ./frame { Micros }
+
+// It includes both ends.
+pub data Range { low: Int, high: Int } where low <= high
+
+pub type Rule = delay(Micros) | waits(Int) | block(Range) | gap(Range) | padding(u8)
+
+pub data Term { name: Text, rule: Rule, written: Text }
+
+// Each identifier's terms. Both are in the file's order.
+pub type Terms = Map<CanId, List<Term>>
+
+pub table Problem | message: LogLine {
+  layout          | "expected an identifier and its terms, as in 768 delay=25ms padding=AA"
+  bad_id          | "the identifier must be 3 hex digits up to 7FF, or 8 up to 1FFFFFFF"
+  repeated_id     | "an earlier line has the same identifier"
+  unknown_term    | "the terms are delay, waits, block, gap and padding"
+  repeated_term   | "a term is given twice"
+  bad_time        | "delay and gap take times, as in delay=25ms or gap=500us..10ms"
+  bad_number      | "waits and block take whole numbers, as in waits=2 or block=4..16"
+  bad_byte        | "padding takes two hex digits, as in padding=AA"
+  backward_range  | "a range must begin with its lower end"
+  lone_return     | "a comment goes on after a carriage return; end lines with LF or CR LF"
+}
+
+pub fn add_line(edit terms: Terms, line: [u8]) {
+  words = line.words().list()
+  if words.is_empty() { return }
+  if words[0].starts_with("#") {
+    // What follows a carriage return may be terms that were meant as lines of their own.
+    if line.trim().has('\r') { fail Problem.lone_return }
+    return
+  }
+
+  id = address.parse_id(words[0]) else fail Problem.bad_id
+  if words.size == 1 { fail Problem.layout }
+  if terms.has(id) { fail Problem.repeated_id }
+
+  var listed = List<Term>()
+  for word in words[1..] {
+    term = parse_term(word.utf8() else fail Problem.layout)
+    if listed.any(earlier => earlier.name == term.name) { fail Problem.repeated_term }
+    listed.push(term)
+  }
+
+  terms[id] = listed
+}
+
+fn parse_term(written: Str) -> Term {
+  (name, some(value)) = written.cut('=') else fail Problem.layout
+  rule: Rule = match name {
+    "delay" => :delay(parse_time(value))
+    "waits" => :waits(parse_number(value))
+    "block" => :block(parse_range(value, parse_number))
+    "gap" => :gap(parse_range(value, parse_time))
+    "padding" => :padding(parse_byte(value))
+    else => fail Problem.unknown_term
+  }
+
+  Term { name, rule, written }
+}
+
+fn parse_range(text: Str, parse_end: fn(Str) -> Int fails Problem) -> Range {
+  (first, second) = text.cut_text("..")
+  (low, high) = (parse_end(first), parse_end(second else first))
+  if low > high { fail Problem.backward_range }
+  Range { low, high }
+}
+
+// It has to begin with a digit, or the slip 100us...5ms would end at half a millisecond.
+fn parse_time(text: Str) -> Micros {
+  if text.bytes is not ['0'..='9', ..] { fail Problem.bad_time }
+  duration = time.parse_duration(text) else fail Problem.bad_time
+  duration.micros()
+}
+
+fn parse_number(text: Str) -> Int { text.parse_digits(10) else fail Problem.bad_number }
+
+fn parse_byte(text: Str) -> u8 {
+  some([byte]) = codec.from_hex(text) else fail Problem.bad_byte
+  byte
+}
