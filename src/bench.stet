@@ -3,6 +3,7 @@
 import ./address { Pair, Pairing }
 import ./candump { BusName, Content, Entry }
 import ./channel { Channel, Limits }
+import ./conduct { Conduct }
 import ./finding { Finding, Stamp }
 import ./frame { Micros }
 import ./judgment { Watch, lists }
@@ -10,7 +11,12 @@ import ./judgment { Watch, lists }
 pub data Route { bus: BusName, pair: Pair }
 
 // What one frame showed, or the end of the log if `at` is none.
-pub data Observation { at: Stamp?, route: Route, findings: List<Finding> }
+pub data Observation {
+  at: Stamp?,
+  route: Route,
+  findings: List<Finding>,
+  conduct: Conduct? = none,  // A malformed frame has none.
+}
 
 // A frame of a checked pair that makes the log impossible to judge.
 pub table Unusable | message: LogLine {
@@ -115,11 +121,16 @@ pub fn Bench.observe(edit self, line: Size, entry: Entry) -> Observation? {
   route = try route_of(@pairing, entry)
   at = Stamp { line, time: entry.time }
   edit track = @tracks.get_or_insert(route, Track { channel: Channel(), latest: @start })
-  findings = track.observe(at, entry.content, @limits)
-  Observation { at, route, findings }
+  (findings, conduct) = track.observe(at, entry.content, @limits)
+  Observation { at, route, findings, conduct }
 }
 
-fn Track.observe(edit self, at: Stamp, content: Content, limits: Limits) -> List<Finding> {
+fn Track.observe(
+  edit self,
+  at: Stamp,
+  content: Content,
+  limits: Limits,
+) -> (List<Finding>, Conduct?) {
   :classic(data) = content else fail Unusable.can_fd
   if at.time < @latest { fail Unusable.out_of_order }
   @channel.settle(at.time - @latest, frame.is_reply(data), limits)
@@ -127,11 +138,12 @@ fn Track.observe(edit self, at: Stamp, content: Content, limits: Limits) -> List
 
   decoded = frame.decode(data) catch defect {
     overdue = @channel.advance(at.time, begins_message: false, limits)
-    return overdue + @channel.observe_defect(defect)
+    return (overdue + @channel.observe_defect(defect), none)
   }
 
   overdue = @channel.advance(at.time, decoded.begins_message(), limits)
-  overdue + @channel.observe(at, decoded, limits)
+  conduct = @channel.conduct(at.time, decoded)
+  (overdue + @channel.observe(at, decoded, limits), conduct)
 }
 
 spec fn Bench.closes(self, seen: Observation) -> Bool {

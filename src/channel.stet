@@ -5,8 +5,11 @@ import ./agreement {
   pieces_since_grant,
 }
 import ./assembly { Assembly }
+import ./conduct { Conduct, Delay }
 import ./finding { Fault, Finding, Progress, Stamp, blame }
-import ./frame { Chunk, Defect, Frame, Micros, PieceNumber, Reply, TimedFrame, longest_gap }
+import ./frame {
+  Chunk, Defect, Frame, Micros, PieceNumber, Reply, TimedFrame, frame_size, longest_gap,
+}
 import ./judgment { Message, Scene, Watch, lists }
 import ./pacing { Pacing }
 
@@ -29,6 +32,7 @@ pub type Transfer {
   is_out_of_step: Bool = false,
   has_run_ahead: Bool = false,          // The sender has sent a piece without permission.
   was_hurried: Bool = false,            // A piece has come too soon since the latest reply.
+  waits: Size = 0,                      // How many of its latest steps were waits.
   frames: ProofOnly<List<TimedFrame>>,  // Those that weren't ignored.
 }
   // All that the checker keeps is what someone who had watched the frames would work out.
@@ -201,6 +205,35 @@ pub fn Channel.advance(
   [:abandoned(progress)]
 }
 
+// What terms judge of a frame. Call this between its `advance` and its `observe`.
+pub fn Channel.conduct(self, now: Micros, frame: Frame) -> Conduct {
+  var delay: Delay? = none, waits: Size? = none
+  if @stage is :receiving(transfer) and not transfer.is_out_of_step {
+    elapsed = now - transfer.last_step.time
+    if frame is :reply(reply) and transfer.pacing.awaits_reply() {
+      if not transfer.was_hurried { delay = Delay { elapsed, gap: 0 } }
+      waits = if reply is :wait { transfer.waits + 1 } else { 0 }
+    } else if frame is :piece(_, _) and not transfer.pacing.awaits_reply() {
+      delay = Delay { elapsed, gap: transfer.pacing.gap }
+    }
+  }
+
+  grant = if frame is :reply(:proceed(granted)) { granted } else { none }
+  Conduct { delay, waits, grant, padding_start: @padding_start(frame) }
+}
+
+// Only the piece that its message needs next is known to have padding.
+fn Channel.padding_start(self, frame: Frame) -> Size {
+  match (frame, @stage) {
+    (:single(payload), _) => 1 + payload.size
+    (:reply(_), _) => 3
+    (:piece(number, _), :receiving(transfer)) if number == transfer.assembly.next_number() => {
+      1 + transfer.assembly.next_size()
+    }
+    else => frame_size
+  }
+}
+
 pub fn Channel.observe(edit self, at: Stamp, frame: Frame, limits: Limits) -> List<Finding> {
   require frame.is_well_formed()
 
@@ -347,6 +380,7 @@ fn Channel.add_piece(
   }
 
   transfer.last_step = at
+  transfer.waits = 0
   transfer.pacing.count_piece(at.time)
   transfer.frames =
     proof_only(transfer.frames + [TimedFrame { time: at.time, frame: :piece(number, bytes) }])
@@ -384,6 +418,7 @@ fn Channel.add_reply(
 
   transfer.last_step = at
   transfer.was_hurried = false
+  transfer.waits = if reply is :wait { transfer.waits + 1 } else { 0 }
   transfer.frames =
     proof_only(transfer.frames + [TimedFrame { time: at.time, frame: :reply(reply) }])
 

@@ -8,7 +8,10 @@ import ./frame { Micros }
 // It includes both ends.
 pub data Range { low: Int, high: Int } where low <= high
 
-pub type Rule = delay(Micros) | waits(Int) | block(Range) | gap(Range) | padding(u8)
+pub fn Range.has(self, value: Int) -> Bool { @low <= value <= @high }
+
+pub type Count = Int where 0 <= it
+pub type Rule = delay(Micros) | waits(Count) | block(Range) | gap(Range) | padding(u8)
 
 pub data Term { name: Text, rule: Rule, written: Text }
 
