@@ -5,6 +5,7 @@ import codec
 import io
 import system
 import ./address { Pair, Pairing }
+import ./audit { Audit }
 import ./bench { Bench, Observation, Unusable }
 import ./candump { BusName }
 import ./channel { Limits }
@@ -12,6 +13,7 @@ import ./frame { max_length, standard_timeout }
 import ./generator { FrameTime, Generator, Payload }
 import ./profile { Profile }
 import ./report { Tally, has_fault, has_loss }
+import ./terms { Terms }
 
 // Checks and generates ISO-TP transfers over eight-byte CAN frames.
 type Command =
@@ -25,6 +27,7 @@ data CheckOptions {
   timeout: Timeout = standard_timeout * 1us,  // how long either side may keep the other waiting
   tolerance: Tolerance = 0s,  // let a gap or a retry be early by this much, as in 100us
   gap_within_blocks: Bool,  // let the first piece of each block come with no gap
+  terms: cli.File?,  // hold each identifier to its terms in this file
 }
 
 type Timeout = Duration where it > 0s, "must be more than 0"
@@ -47,7 +50,7 @@ type FrameDuration = Duration
   where FrameTime.of(it.micros()) is not none, "must be from 1us to 873ms"
 
 Command is cli.Cli
-CheckOptions is cli.Cli { pairs as "-p --pair ID:ID" }
+CheckOptions is cli.Cli { pairs as "-p --pair ID:ID", terms as "--terms FILE" }
 
 GenerateOptions is cli.Cli {
   pair as "-p --pair ID:ID",
@@ -62,6 +65,20 @@ const trouble = 2
 
 // Why the run couldn't do its job.
 type Trouble { message: LogLine }
+
+fn read_terms(file: cli.File?) -> Terms {
+  var listed = Terms(), line_number = 0
+  source = file else return listed
+  io.reader(source.path()).each_line(line => {
+    line_number += 1
+    terms.add_line(edit listed, line)
+  }) catch terms.Problem(problem) {
+    fail Trouble { message: "line {line_number} of the terms file: {problem.message}" }
+  }
+
+  if listed.is_empty() { fail Trouble { message: "the terms file has no terms" } }
+  listed
+}
 
 spec fn frames_showed_fault() -> Bool {
   any Bench.observe(_, _, _) returned some(seen) { has_fault(seen.findings) }
@@ -78,7 +95,12 @@ spec fn adds_up(tally: Tally, closing: [Observation]) -> Bool {
       == (frames_showed_loss() or any seen in closing { has_loss(seen.findings) })
 }
 
-fn check_log(log: Path?, options: CheckOptions, write: fn([u8]) fails io.Error) -> Tally {
+fn check_log(
+  log: Path?,
+  listed: Terms,
+  options: CheckOptions,
+  write: fn([u8]) fails io.Error,
+) -> Tally {
   // There's only a verdict if all of the log was read and understood, and some of it was checked.
   claim if succeeds {
     io.Reader.each_line returned _
@@ -111,13 +133,18 @@ fn check_log(log: Path?, options: CheckOptions, write: fn([u8]) fails io.Error) 
     gap_within_blocks: options.gap_within_blocks,
   }
 
-  var bench = Bench(pairing, limits), tally = Tally(), line_number = 0
+  var bench = Bench(pairing, limits), audit = Audit(listed, limits.tolerance)
+  var tally = Tally(), line_number = 0
   io.reader_or_stdin(log).each_line(line => {
     line_number += 1
     entry = candump.parse(line) else return
     observation = bench.observe(line_number, entry) else return tally.add_other_frame()
     tally.add(observation)
     report.print(observation, write)
+    for breach in audit.judge(entry, observation.conduct) {
+      tally.add_fault(breach.side)
+      report.print_breach(observation, breach, write)
+    }
   }) catch e {
     message = match e {
       candump.Problem(problem) => problem.message
@@ -140,7 +167,9 @@ fn check_log(log: Path?, options: CheckOptions, write: fn([u8]) fails io.Error) 
     report.print(observation, write)
   }
 
+  if audit.has_unchecked_terms() { tally.note_unchecked_terms() }
   write(tally.summary())
+  report.print_scores(audit, write)
   tally
 }
 
@@ -193,14 +222,18 @@ fn main() -> u8 {
     after cli.read<Command>(_, _, _, _, _) returned :generate(_, _) { generate_log returned _ }
   }
 
-  claim every check_log(_, _, _) returned tally {
-    result == 2 or result == if tally.has_fault() { 1 } else if tally.has_loss() { 3 } else { 0 }
+  claim every check_log(_, _, _, _) returned tally {
+    is_incomplete = tally.has_loss() or tally.has_unchecked_terms
+    result == 2 or result == if tally.has_fault() { 1 } else if is_incomplete { 3 } else { 0 }
   }
 
   command = cli.read<Command>("brakebench") catch e { return cli.report(e) }
   var exit_code: u8 = 0
   io.with_stdout(write => match command {
-    :check(log, options) => exit_code = check_log(log?.path(), options, write).verdict().exit_code
+    :check(log, options) => {
+      tally = check_log(log?.path(), read_terms(options.terms), options, write)
+      exit_code = tally.verdict().exit_code
+    }
     :generate(hex, options) => generate_log(hex, options, write)
   }) catch e {
     return match e {

@@ -1,7 +1,9 @@
 // Puts findings into words, and adds them up to a verdict.
 
+import ./audit { Audit, Breach }
 import ./bench { Observation }
 import ./candump { format_bytes, format_time }
+import ./conduct { Evidence }
 import ./finding { Fault, Finding, Progress, Side, Stamp, blame }
 import ./address { Pair }
 
@@ -10,15 +12,56 @@ const bytes_per_write = 4096
 
 // Writes one line for each finding.
 pub fn print<E>(observation: Observation, write: fn([u8]) fails E) {
-  route = observation.route
   for found in observation.findings {
-    place = if observation.at is some(at) { describe_stamp(at) } else { "end of log" }
-    write("{place} {route.bus} {route.pair} {describe_finding(found, route.pair)}")
+    write("{describe_place(observation)} {describe_finding(found, observation.route.pair)}")
     if found is :delivered(_, payload) {
       for part in payload.chunks(bytes_per_write) { write(format_bytes(part)) }
     }
 
     write("\n")
+  }
+}
+
+pub fn print_breach<E>(observation: Observation, breach: Breach, write: fn([u8]) fails E) {
+  culprit = describe_culprit(breach.side, observation.route.pair)
+  deed = "broke its term {breach.term.written} with {describe_evidence(breach.evidence)}"
+  write("{describe_place(observation)} {culprit}: {deed}\n")
+}
+
+// Writes one line for each identifier that has terms, and each bus that it was checked on.
+pub fn print_scores<E>(audit: Audit, write: fn([u8]) fails E) {
+  for id, _ in audit.terms {
+    buses = audit.scores.get(id) else {
+      write("terms not checked for {id}: no frames\n")
+      continue
+    }
+
+    for bus, scores in buses {
+      counts = scores.map(score => "{score.term.name} {score.broken} of {score.judged}")
+      write("terms broken by {id} on {bus}: {counts.join(", ")}\n")
+    }
+  }
+}
+
+fn describe_place(observation: Observation) -> Text {
+  place = if observation.at is some(at) { describe_stamp(at) } else { "end of log" }
+  "{place} {observation.route.bus} {observation.route.pair}"
+}
+
+fn describe_culprit(side: Side, pair: Pair) -> Text {
+  id = match side {
+    :sender => pair.sender
+    :receiver => pair.receiver
+  }
+
+  "FAULT by {side.name} {id}"
+}
+
+fn describe_evidence(evidence: Evidence) -> Text {
+  match evidence {
+    :time(micros) => "{micros * 1us}"
+    :number(number) => "{number}"
+    :bytes(data) => format_bytes(data)
   }
 }
 
@@ -29,15 +72,7 @@ fn describe_finding(found: Finding, pair: Pair) -> Text {
     :delivered(first_line, payload) => {
       "delivered {payload.size.with_noun("byte", "bytes")} from line {first_line}: "
     }
-    :fault(fault) => {
-      side = blame(fault)
-      id = match side {
-        :sender => pair.sender
-        :receiver => pair.receiver
-      }
-
-      "FAULT by {side.name} {id}: {describe_fault(fault)}"
-    }
+    :fault(fault) => "{describe_culprit(blame(fault), pair)}: {describe_fault(fault)}"
     :abandoned(progress) => "abandoned {describe_progress(progress)}"
     :refused(progress) => "refused {describe_progress(progress)}"
     :cut_off(progress) => "cut off {describe_progress(progress)}"
@@ -73,7 +108,7 @@ fn describe_fault(fault: Fault) -> Text {
 pub table Verdict | exit_code: u8 {
   clean           | 0
   faulty          | 1
-  incomplete      | 3  // Nobody is at fault, but a message wasn't delivered.
+  incomplete      | 3  // Nobody is at fault, but a message was lost or terms went unchecked.
 }
 
 pub type Tally {
@@ -83,6 +118,7 @@ pub type Tally {
   undelivered: Size = 0,
   sender_faults: Size = 0,
   receiver_faults: Size = 0,
+  pub readonly has_unchecked_terms: Bool = false,
 }
 
 pub spec fn has_fault(findings: [Finding]) -> Bool {
@@ -120,17 +156,23 @@ pub fn Tally.add(edit self, observation: Observation) {
     match found {
       :delivered(_, _) => @delivered += 1
       :abandoned(_) | :refused(_) | :cut_off(_) | :missed_start => @undelivered += 1
-      :fault(fault) => match blame(fault) {
-        :sender => @sender_faults += 1
-        :receiver => @receiver_faults += 1
-      }
+      :fault(fault) => @add_fault(blame(fault))
     }
   }
 }
 
+pub fn Tally.add_fault(edit self, side: Side) {
+  match side {
+    :sender => @sender_faults += 1
+    :receiver => @receiver_faults += 1
+  }
+}
+
+pub fn Tally.note_unchecked_terms(edit self) { @has_unchecked_terms = true }
+
 pub fn Tally.verdict(self) -> Verdict {
   if @sender_faults > 0 or @receiver_faults > 0 { return :faulty }
-  if @undelivered > 0 { :incomplete } else { :clean }
+  if @undelivered > 0 or @has_unchecked_terms { :incomplete } else { :clean }
 }
 
 pub fn Tally.summary(self) -> Text {
