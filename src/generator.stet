@@ -20,7 +20,7 @@ pub type Payload = List<u8> where 1 <= it.size <= max_length
 pub type FrameTime = Int where 1 <= it <= standard_timeout - longest_gap
 
 pub type Generator {
-  pub readonly payload: Payload,
+  pub readonly payload: read Payload,
   pub readonly frame_time: FrameTime,
   profile: Profile,
   earliest: Micros,  // When the next frame can end, if there is no gap to keep.
@@ -56,7 +56,7 @@ spec fn due_answer(profile: Profile, frames: [TimedFrame]) -> Answer {
 }
 
 pub fn Generator.new(
-  take payload: Payload,
+  payload: Payload,
   take profile: Profile,
   start: Micros,
   frame_time: FrameTime,

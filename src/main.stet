@@ -4,12 +4,12 @@ import cli
 import codec
 import io
 import system
-import ./address { Pair, Pairing }
+import ./address { CanId, Pair, Pairing }
 import ./audit { Audit }
 import ./bench { Bench, Observation, Unusable }
-import ./candump { BusName }
+import ./candump { BusName, Entry }
 import ./channel { Limits }
-import ./frame { max_length, standard_timeout }
+import ./frame { Data, Micros, max_length, standard_timeout }
 import ./generator { FrameTime, Generator, Payload }
 import ./profile { Profile }
 import ./report { Tally, has_fault, has_loss }
@@ -42,6 +42,7 @@ data GenerateOptions {
   bus: BusName = "can0",  // the name of the bus
   start: Start = 0s,  // the time of the first frame
   frame_time: FrameDuration = 500us,  // how long a frame takes on the bus
+  terms: cli.File?,  // pad as this file's terms say, and print nothing if one would be broken
 }
 
 type Start = Duration where it >= 0s, "can't be negative"
@@ -57,7 +58,8 @@ GenerateOptions is cli.Cli {
   profile as "--profile ANSWERS",
   file as "-f --file FILE",
   padding as "--padding BYTE",
-  bus as "--bus NAME"
+  bus as "--bus NAME",
+  terms as "--terms FILE"
 }
 
 // The exit code of a run that couldn't do its job. `report.Verdict` has the others.
@@ -199,14 +201,46 @@ fn parse_padding(text: Str) -> u8? {
   byte
 }
 
+// All that decides which frames are generated.
+data Request { payload: Payload, terms: Terms, padding: u8?, options: GenerateOptions }
+
+fn Request.each_frame<E>(self, visit: fn(Micros, CanId, Data) fails E) {
+  pair = @options.pair
+  sender_padding = terms.padding_of(@terms, pair.sender) else @padding
+  receiver_padding = terms.padding_of(@terms, pair.receiver) else @padding
+  (start, frame_time) = (@options.start.micros(), @options.frame_time.micros())
+  for timed in Generator(@payload, @options.profile, start, frame_time) {
+    if timed.frame is :reply(_) {
+      visit(timed.time, pair.receiver, timed.frame.encode(receiver_padding))
+    } else {
+      visit(timed.time, pair.sender, timed.frame.encode(sender_padding))
+    }
+  }
+}
+
+// Judges the frames as `check` would, and fails if one breaks a term.
+fn Request.rehearse(self) {
+  pairing = Pairing([@options.pair]) catch _ { panic("one pair can't overlap") }
+  var bench = Bench(pairing, Limits { timeout: standard_timeout, tolerance: 0 })
+  var audit = Audit(@terms, tolerance: 0), line_number = 0
+  @each_frame((time, id, data) => {
+    line_number += 1
+    entry = Entry { time, bus: @options.bus, id, content: :classic(data) }
+    seen = bench.observe(line_number, entry) catch _ { panic("generated frames can be checked") }
+    observation = seen else panic("generated frames belong to their pair")
+    if audit.judge(entry, observation.conduct).first() is some(breach) {
+      message = "{id} would break its term {report.describe_breach(breach)}"
+      fail Trouble { message: system.unquoted_line(message) }
+    }
+  })
+}
+
 fn generate_log(hex: [Text], options: GenerateOptions, write: fn([u8]) fails io.Error) {
   padding = parse_padding(options.padding)
-  payload = read_payload(hex, options.file)
-  frames = Generator(payload, options.profile, options.start.micros(), options.frame_time.micros())
-  for timed in take frames {
-    id = if timed.frame is :reply(_) { options.pair.receiver } else { options.pair.sender }
-    write(candump.format(timed.time, options.bus, id, timed.frame.encode(padding)))
-  }
+  listed = read_terms(options.terms)
+  request = Request { payload: read_payload(hex, options.file), terms: listed, padding, options }
+  if options.terms is not none { request.rehearse() }
+  request.each_frame((time, id, data) => write(candump.format(time, options.bus, id, data)))
 }
 
 fn main() -> u8 {

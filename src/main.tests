@@ -659,3 +659,75 @@ test "terms don't add a pair to those that are checked" with scenarios {
       == refusal("no frame in the log belongs to a pair; name the pairs with --pair")
   })
 }
+
+test "generate pads as each side's terms say, and ignores other identifiers" with scenarios {
+  stdout = """
+    (0.000000) can0 760#1008010203040506
+    (0.000500) can0 768#310000AAAAAAAAAA
+    (0.020500) can0 768#300105AAAAAAAAAA
+    (0.021000) can0 760#210708
+
+    """
+
+  generate = "generate -p 760:768 --profile wait:20ms,1:5ms,9:127ms"
+  listed = "768 delay=20ms waits=1 block=1 padding=AA\n7E0 padding=55\n"
+  with_tool(() => {
+    expect run_under(listed, "{generate} --padding none 0102030405060708")
+      == CommandResult { stdout }
+    expect run_under("760 padding=55", "{generate} --padding 00 3E")
+      == CommandResult { stdout: "(0.000000) can0 760#013E555555555555\n" }
+  })
+}
+
+test "generate prints nothing if any frame would break a term" with scenarios {
+  generate = "generate -p 760:768 --profile 1:5ms,wait:20ms,wait:20ms,0:1ms"
+  command = "{generate} 0102030405060708090A0B0C0D0E"
+  with_tool(() => {
+    expect run_under("768 delay=20ms waits=1\n", command)
+      == refusal("768 would break its term waits=1 with 2")
+    expect run_under("768 delay=19999us", command)
+      == refusal("768 would break its term delay=19999us with 20ms")
+    expect run_under("768 block=1..8", command)
+      == refusal("768 would break its term block=1..8 with 0")
+    expect run_under("768 gap=5ms", command) == refusal("768 would break its term gap=5ms with 1ms")
+    expect run_under("760 delay=0", "generate -p 760:768 --profile 0:0ms 0102030405060708")
+      == refusal("760 would break its term delay=0 with 0.5ms")
+    expect run_under("123 waits", command).stderr.contains("line 1 of the terms file")
+  })
+}
+
+table Demand   | line: Str {
+  prompt       | "delay=500us"
+  patient      | "delay=100ms waits=1"
+  never_waits  | "waits=0 padding=00"
+  small_blocks | "block=0..8"
+  short_gaps   | "padding=AA gap=0..10ms"
+  padded       | "padding=55"
+}
+
+test "generate refuses just the frames that check would blame for a term" (
+  payload: Payload,
+  profile: Profile,
+  sender: Demand,
+  receiver: Demand,
+) with scenarios {
+  listed = "760 {sender.line}\n768 {receiver.line}"
+  generate = "generate -p 760:768 --profile {profile} --padding none -f payload"
+  with_tool(() => {
+    write_file("payload", payload)
+    log = run_under(listed, generate)
+    if log.exit_code == 0 {
+      result = run_under(listed, "check -p 760:768", log.stdout)
+      expect result.exit_code == if payload.size <= 7 { 3 } else { 0 }
+      expect result.stdout.contains("from line 1: {codec.hex(payload).upper_ascii()}\n")
+      return
+    }
+
+    // Padding can always be kept, so only the other terms can be the reason.
+    expect log.exit_code == 2 and log.stdout == ""
+    result = run_under(listed, "check -p 760:768", run_command(generate).stdout)
+    (_, reason) = log.stderr.cut_text("would break its term ")
+    expect reason is some(breach) and result.stdout.contains("broke its term {breach}")
+    expect not log.stderr.contains("padding")
+  })
+}

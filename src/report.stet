@@ -3,7 +3,6 @@
 import ./audit { Audit, Breach }
 import ./bench { Observation }
 import ./candump { format_bytes, format_time }
-import ./conduct { Evidence }
 import ./finding { Fault, Finding, Progress, Side, Stamp, blame }
 import ./address { Pair }
 
@@ -24,8 +23,7 @@ pub fn print<E>(observation: Observation, write: fn([u8]) fails E) {
 
 pub fn print_breach<E>(observation: Observation, breach: Breach, write: fn([u8]) fails E) {
   culprit = describe_culprit(breach.side, observation.route.pair)
-  deed = "broke its term {breach.term.written} with {describe_evidence(breach.evidence)}"
-  write("{describe_place(observation)} {culprit}: {deed}\n")
+  write("{describe_place(observation)} {culprit}: broke its term {describe_breach(breach)}\n")
 }
 
 // Writes one line for each identifier that has terms, and each bus that it was checked on.
@@ -57,12 +55,14 @@ fn describe_culprit(side: Side, pair: Pair) -> Text {
   "FAULT by {side.name} {id}"
 }
 
-fn describe_evidence(evidence: Evidence) -> Text {
-  match evidence {
+pub fn describe_breach(breach: Breach) -> Text {
+  shown = match breach.evidence {
     :time(micros) => "{micros * 1us}"
     :number(number) => "{number}"
     :bytes(data) => format_bytes(data)
   }
+
+  "{breach.term.written} with {shown}"
 }
 
 fn describe_stamp(at: Stamp) -> Text { "line {at.line} ({format_time(at.time)})" }

@@ -18,6 +18,14 @@ pub data Term { name: Text, rule: Rule, written: Text }
 // Each identifier's terms. Both are in the file's order.
 pub type Terms = Map<CanId, List<Term>>
 
+pub fn padding_of(terms: Terms, id: CanId) -> u8? {
+  for term in try terms.get(id) {
+    if term.rule is :padding(byte) { return byte }
+  }
+
+  none
+}
+
 pub table Problem | message: LogLine {
   layout          | "expected an identifier and its terms, as in 768 delay=25ms padding=AA"
   bad_id          | "the identifier must be 3 hex digits up to 7FF, or 8 up to 1FFFFFFF"
