@@ -731,3 +731,91 @@ test "generate refuses just the frames that check would blame for a term" (
     expect not log.stderr.contains("padding")
   })
 }
+
+// The last column says whether a frame breaks block=1..8, if that judges it.
+table Sent    | bytes: Str         | breaks_block: Bool? {
+  single      | "013E"             | none
+  short_first | "1008010203040506" | none
+  long_first  | "1014010203040506" | none
+  piece_one   | "210708090A0B0C0D" | none
+  piece_two   | "220E0F1011121314" | none
+  junk        | "FF"               | none
+  grant_one   | "300105AAAAAAAAAA" | false
+  grant_all   | "3000FA"           | true
+  wait        | "310000"           | none
+  overflow    | "320000"           | none
+  short_grant | "3000"             | none
+}
+
+type Bus = can0 | can1
+
+table Unit | id: Str {
+  tester   | "7E0"
+  brakes   | "7E8"
+}
+
+data Step { bus: Bus, unit: Unit, sent: Sent, pause: u16 }
+type Steps = List<Step> where not it.is_empty()
+
+fn log_of(steps: [Step]) -> Text {
+  var log = "", time = 0
+  for step in steps {
+    time += Int(step.pause) * 10
+    log.add("({candump.format_time(time)}) {step.bus.name} {step.unit.id}#{step.sent.bytes}\n")
+  }
+
+  log
+}
+
+test "terms only add faults to a report" (steps: Steps, tester: Demand, brakes: Demand)
+    with scenarios {
+  with_tool(() => {
+    plain = run_command("check", input: log_of(steps))
+    held = run_under("7E0 {tester.line}\n7E8 {brakes.line}", "check", log_of(steps))
+    lines = held.stdout.lines()
+    breaches = lines.filter(line => line.contains("broke its term"))
+    expect lines.filter(line => not line.contains("term") and not line.starts_with("faults"))
+      == plain.stdout.lines().filter(line => not line.starts_with("faults"))
+
+    senders = lines.count(line => line.contains("FAULT by sender"))
+    receivers = lines.count(line => line.contains("FAULT by receiver"))
+    expect lines.has("faults: {senders} by senders, {receivers} by receivers")
+
+    is_one_silent = Unit.all.any(unit => steps.all(step => step.unit != unit))
+    expect held.exit_code
+      == if plain.exit_code == 1 or not breaches.is_empty() {
+        1
+      } else if is_one_silent {
+        3
+      } else {
+        plain.exit_code
+      }
+  })
+}
+
+test "each identifier has its own score and first breach on each bus" (steps: Steps)
+    with scenarios {
+  var scores = "", first_breaches = List<Int>()
+  for unit in [Unit.brakes, Unit.tester] {
+    var buses = List<Bus>()
+    for step in steps.filter(step => step.unit == unit) { buses.push_unique(step.bus) }
+    if buses.is_empty() { scores.add("terms not checked for {unit.id}: no frames\n") }
+    for bus in buses {
+      rulings = steps.map(step => {
+        if step.unit == unit and step.bus == bus { step.sent.breaks_block } else { none }
+      })
+
+      broken = rulings.count(ruling => ruling == true)
+      judged = rulings.count(ruling => ruling is not none)
+      scores.add("terms broken by {unit.id} on {bus.name}: block {broken} of {judged}\n")
+      if rulings.find(true) is some(index) { first_breaches.push(index + 1) }
+    }
+  }
+
+  with_tool(() => {
+    stdout = run_under("7E8 block=1..8\n7E0 block=1..8", "check", log_of(steps)).stdout
+    expect stdout.ends_with("of other identifiers\n{scores}")
+    breaches = stdout.lines().filter(line => line.contains("broke its term"))
+    expect breaches.filter_map(line => line.words().get(1)?.to_int()) == first_breaches.sorted()
+  })
+}
