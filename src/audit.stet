@@ -22,7 +22,7 @@ pub type Audit {
 pub fn Audit.new(take terms: Terms, tolerance: Micros) -> Audit { Audit { terms, tolerance } }
 
 // Judges a checked frame. Returns only its identifier's first breach of each term on its bus.
-pub fn Audit.judge(edit self, entry: Entry, conduct: Conduct?) -> List<Breach> {
+pub inline fn Audit.judge(edit self, entry: Entry, conduct: Conduct?) -> List<Breach> {
   listed = @terms.get(entry.id) else return []
   edit buses = @scores.get_or_insert(entry.id, Map())
   edit scores = buses.get_or_insert_by(entry.bus, () => listed.map(term => Score { term }))

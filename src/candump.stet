@@ -29,21 +29,25 @@ fn is_bus_name(name: [u8]) -> Bool { name.size > 0 and name.all(byte => byte is 
 // Returns none for a line that can't be part of any message: a blank line, a comment, a remote
 // frame or an error frame.
 pub fn parse(line: [u8]) -> Entry? {
-  words = line.words().list()
-  if words.is_empty() { return none }
-  if words[0].starts_with("#") {
+  var words = line.words()
+  first = try words.next()
+  if first.starts_with("#") {
     // What follows a carriage return may be frames that were meant as lines of their own.
     if line.trim().has('\r') { fail Problem.lone_return }
     return none
   }
 
-  // Some versions of candump add whether the frame was received or transmitted.
-  has_direction = words.size == 4 and (words[3] == "R" or words[3] == "T")
-  if words.size != 3 and not has_direction { fail Problem.layout }
+  second = words.next() else fail Problem.layout
+  third = words.next() else fail Problem.layout
 
-  time = parse_time(words[0]) else fail Problem.bad_time
-  bus = BusName.of(words[1].utf8() else fail Problem.bad_bus) else fail Problem.bad_bus
-  (id_digits, some(body)) = words[2].cut('#') else fail Problem.layout
+  // Some versions of candump add whether the frame was received or transmitted.
+  if words.next() is some(fourth) and (fourth is not ['R' | 'T'] or words.next() is not none) {
+    fail Problem.layout
+  }
+
+  time = parse_time(first) else fail Problem.bad_time
+  bus = BusName.of(second.utf8() else fail Problem.bad_bus) else fail Problem.bad_bus
+  (id_digits, some(body)) = third.cut('#') else fail Problem.layout
   if is_error_frame(id_digits) { return none }
 
   id = address.parse_id(id_digits) else fail Problem.bad_id

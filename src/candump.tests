@@ -31,6 +31,7 @@ test "a time has any number of decimals, and is kept in microseconds" {
 
 test "says what's wrong with a line" {
   expect parse(each("can0 7E0#00", "(0.0) can0 7E0", "(0.0) can0 7E0#02 10")) fails :layout
+  expect parse(each("(0.0)", "(0.0) can0 7E0#02 RT", "(0.0) can0 7E0#02 R T")) fails :layout
   expect parse("(noon) can0 7E0#00") fails :bad_time
   expect parse("(0.0) cän0 7E0#00") fails :bad_bus
   expect parse(concat(["(0.0) can", [u8(0xFF)], " 7E0#00"])) fails :bad_bus

@@ -183,7 +183,7 @@ pub fn Channel.settle(edit self, quiet: Micros, is_reply: Bool, limits: Limits) 
 
 // Abandons the message under way if its time has run out. Call this before each frame, saying
 // whether that begins a message, and before `finish`.
-pub fn Channel.advance(
+pub inline fn Channel.advance(
   edit self,
   now: Micros,
   begins_message: Bool,

@@ -10,7 +10,7 @@ import ./address { Pair }
 const bytes_per_write = 4096
 
 // Writes one line for each finding.
-pub fn print<E>(observation: Observation, write: fn([u8]) fails E) {
+pub inline fn print<E>(observation: Observation, write: fn([u8]) fails E) {
   for found in observation.findings {
     write("{describe_place(observation)} {describe_finding(found, observation.route.pair)}")
     if found is :delivered(_, payload) {
@@ -143,7 +143,7 @@ pub fn Tally.new() -> Tally { Tally {} }
 
 pub fn Tally.add_other_frame(edit self) { @other_frames += 1 }
 
-pub fn Tally.add(edit self, observation: Observation) {
+pub inline fn Tally.add(edit self, observation: Observation) {
   spec findings = observation.findings
   claim @has_fault() == ((old self).has_fault() or has_fault(findings))
   claim @has_loss() == ((old self).has_loss() or has_loss(findings))
