@@ -48,6 +48,12 @@ pub spec fn pieces_since_grant(frames: [TimedFrame]) -> Int {
   }
 }
 
+// How many waits the frames end with.
+pub spec fn waits_in_a_row(frames: [TimedFrame]) -> Int {
+  last = frames.last() else return 0
+  if last.frame is :reply(:wait) { waits_in_a_row(frames[..frames.size - 1]) + 1 } else { 0 }
+}
+
 pub spec fn last_piece_time(frames: [TimedFrame]) -> Int? {
   claim if result is some(time) { 0 <= time <= Int.max_value() }
 

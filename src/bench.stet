@@ -7,6 +7,7 @@ import ./conduct { Conduct }
 import ./finding { Finding, Stamp }
 import ./frame { Micros }
 import ./judgment { Watch, lists }
+import ./terms { Rule }
 
 pub data Route { bus: BusName, pair: Pair }
 
@@ -104,6 +105,16 @@ pub inline fn Bench.observe(edit self, line: Size, entry: Entry) -> Observation?
       and every found: Finding {
         lists(seen.findings, found, watch.shows(from, at, data, @limits, found))
       }
+  }
+
+  // Whatever the term, the frame's conduct gets the ruling that the frames call for.
+  claim if succeeds and result is some(seen) and entry.content is :classic(data) {
+    watch = before.watch(seen.route)
+    from = before.quiet_since(seen.route, entry.time)
+    every rule: Rule {
+      ruling = seen.conduct.map(conduct => conduct.judge(rule, data, @limits.tolerance))
+      watch.rules(from, entry.time, data, @limits, rule, ruling else :unjudged)
+    }
   }
 
   // It gives up on a log for these two reasons, and no other.

@@ -2,7 +2,7 @@
 
 import ./agreement {
   announced, carried, has_room, last_piece_time, latest_gap, latest_grant, piece_count,
-  pieces_since_grant,
+  pieces_since_grant, waits_in_a_row,
 }
 import ./assembly { Assembly }
 import ./conduct { Conduct, Delay }
@@ -40,6 +40,7 @@ pub type Transfer {
   claim @assembly.length == announced(@frames) and @assembly.pieces == piece_count(@frames)
   claim @assembly.is_complete() or @assembly.payload == carried(@frames)
   claim @pacing.gap == latest_gap(@frames) and @pacing.last_piece == last_piece_time(@frames)
+  claim @waits == waits_in_a_row(@frames)
   claim @pacing.is_in_block == (pieces_since_grant(@frames) > 0)
   claim match @pacing.allowance {
     :nothing => not has_room(@frames)

@@ -6,12 +6,14 @@ import ./terms { Range, Rule }
 // The time since the message's latest step, and the gap that the frame has on top of its term.
 pub data Delay { elapsed: Int, gap: Micros }
 
+pub type Position = Int where 0 <= it <= frame_size
+
 // A field is none if its terms don't judge the frame.
 pub data Conduct {
   delay: Delay?,
   waits: Size?,  // The reply's place in a run of waits, or 0 if it isn't a wait.
   grant: Grant?,
-  padding_start: Size,
+  padding_start: Position,
 }
 
 pub type Evidence = time(Int) | number(Int) | bytes(Data)
@@ -21,7 +23,9 @@ pub fn Conduct.judge(self, rule: Rule, data: Data, tolerance: Micros) -> Ruling 
   match rule {
     :delay(longest) => {
       delay = @delay else return :unjudged
-      if delay.elapsed > longest + tolerance + delay.gap { return :broken(:time(delay.elapsed)) }
+      if delay.elapsed > i128(longest) + tolerance + delay.gap {
+        return :broken(:time(delay.elapsed))
+      }
     }
     :waits(most) => {
       place = @waits else return :unjudged

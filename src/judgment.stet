@@ -1,15 +1,18 @@
 // What the checker has to find, as its claims state it: the agreement, and the excuses that
 // NOTES.md gives. None of this is compiled, and it uses none of the code that it judges.
 // It does call `decode`, which has claims of its own.
-part fairness
+part compliance, fairness
 
 import ./agreement {
   allows, announced, bytes_missing, carried, due_number, has_room, has_timed_out, is_overdue,
   is_too_soon, last_piece_time, latest_gap, latest_grant, piece_count, pieces_since_grant,
+  waits_in_a_row,
 }
 import ./channel { Limits }
+import ./conduct { Evidence, Ruling }
 import ./finding { Fault, Finding, Progress, Side, Stamp, blame }
-import ./frame { Data, Defect, Frame, TimedFrame, decode, listed_gap }
+import ./frame { Data, Defect, Frame, TimedFrame, decode, listed_gap, required_gap }
+import ./terms { Rule }
 
 // What someone who watches one direction of a pair has to remember.
 pub spec data Watch { scene: Scene = :unseen, unanswered: Int? = none }
