@@ -17,17 +17,20 @@ pub type Audit {
   pub readonly tolerance: Micros,
   // Each identifier's buses are in the order of its first frames on them.
   pub readonly scores: Map<CanId, Map<BusName, List<Score>>> = Map(),
-  // Whether `judge` has returned one.
-  pub readonly has_breach: ProofOnly<Bool> = proof_only(false),
+  // How many breaches `judge` has returned, by the side that sent the frame.
+  pub readonly sender_faults: Size = 0,
+  pub readonly receiver_faults: Size = 0,
 }
   claim every id, buses in @scores {
     every _, scores in buses { @terms.get(id) == scores.map(score => score.term) }
   }
-  claim @has_breach or every _, buses in @scores {
+  claim @sender_faults + @receiver_faults > 0 or every _, buses in @scores {
     every _, scores in buses {
       every score in scores { score.broken == 0 }
     }
   }
+
+pub spec fn Audit.has_breach(self) -> Bool { @sender_faults + @receiver_faults > 0 }
 
 spec fn ruling_on(term: Term, conduct: Conduct, data: Data, tolerance: Micros) -> Ruling {
   opaque
@@ -35,7 +38,7 @@ spec fn ruling_on(term: Term, conduct: Conduct, data: Data, tolerance: Micros) -
 }
 
 // Whether the frame breaks a term of the identifier that sent it.
-pub spec fn breaks_terms(terms: Terms, tolerance: Micros, entry: Entry, conduct: Conduct?) -> Bool {
+spec fn breaks_terms(terms: Terms, tolerance: Micros, entry: Entry, conduct: Conduct?) -> Bool {
   terms.get(entry.id) is some(listed)
     and conduct is some(measured)
     and entry.content is :classic(data)
@@ -57,7 +60,7 @@ spec fn is_deserved(breach: Breach, conduct: Conduct, data: Data, tolerance: Mic
 
 pub fn Audit.new(take terms: Terms, tolerance: Micros) -> Audit {
   claim identical(result.terms, terms) and result.tolerance == tolerance
-  claim result.scores.is_empty() and not result.has_breach
+  claim result.scores.is_empty() and not result.has_breach()
 
   Audit { terms, tolerance }
 }
@@ -77,8 +80,8 @@ pub inline fn Audit.judge(edit self, entry: Entry, conduct: Conduct?) -> List<Br
   }
 
   // A breach is only left out if an earlier one was returned.
-  claim @has_breach == (before.has_breach or breaks_terms(@terms, @tolerance, entry, conduct))
-  claim @has_breach == (before.has_breach or not result.is_empty())
+  claim @has_breach() == (before.has_breach() or breaks_terms(@terms, @tolerance, entry, conduct))
+  claim @has_breach() == (before.has_breach() or not result.is_empty())
 
   claim every id: CanId {
     @scores.has(id) == (before.scores.has(id) or (id == entry.id and @terms.has(id)))
@@ -90,7 +93,12 @@ pub inline fn Audit.judge(edit self, entry: Entry, conduct: Conduct?) -> List<Br
   measured = conduct else return []
   :classic(data) = entry.content else panic("a CAN FD frame is never checked")
   breaches = count_frame(edit scores, measured, data, @tolerance)
-  @has_breach = proof_only(@has_breach or not breaches.is_empty())
+  if frame.is_reply(data) {
+    @receiver_faults += breaches.size
+  } else {
+    @sender_faults += breaches.size
+  }
+
   breaches
 }
 

@@ -90,9 +90,14 @@ spec fn frames_showed_loss() -> Bool {
   any Bench.observe(_, _, _) returned some(seen) { has_loss(seen.findings) }
 }
 
+spec fn frames_showed_breach() -> Bool {
+  any Audit.judge(_, _, _) returned breaches { not breaches.is_empty() }
+}
+
 // Whether the tally knows of a fault, and of a loss, just if the frames so far or these showed one.
-spec fn adds_up(tally: Tally, closing: [Observation]) -> Bool {
-  tally.has_fault() == (frames_showed_fault() or any seen in closing { has_fault(seen.findings) })
+spec fn adds_up(tally: Tally, has_breach: Bool, closing: [Observation]) -> Bool {
+  tally.has_fault()
+      == (has_breach or frames_showed_fault() or any seen in closing { has_fault(seen.findings) })
     and tally.has_loss()
       == (frames_showed_loss() or any seen in closing { has_loss(seen.findings) })
 }
@@ -120,9 +125,22 @@ fn check_log(
     after Bench.observe(_, _, _) returned some(seen) { report.print(observation: seen) returned _ }
   }
 
-  // No fault or loss is left out of the verdict, and none is made up.
+  // Each of those frames is held to the terms.
   claim if succeeds {
-    any Bench.finish(_) returned closing { adds_up(result, closing) }
+    after Bench.observe(_, _, entry) returned some(seen) {
+      Audit.judge(entry: entry, conduct: seen.conduct) returned _
+    }
+  }
+
+  // No fault, breach or loss is left out of the verdict, and none is made up.
+  claim if succeeds {
+    any Bench.finish(_) returned closing { adds_up(result, frames_showed_breach(), closing) }
+  }
+
+  claim if succeeds {
+    any report.print_scores(scored, _) returned _ {
+      result.has_unchecked_terms == any id, _ in scored.terms { not scored.scores.has(id) }
+    }
   }
 
   pairing = Pairing(options.pairs) catch e {
@@ -143,10 +161,7 @@ fn check_log(
     observation = bench.observe(line_number, entry) else return tally.add_other_frame()
     tally.add(observation)
     report.print(observation, write)
-    for breach in audit.judge(entry, observation.conduct) {
-      tally.add_fault(breach.side)
-      report.print_breach(observation, breach, write)
-    }
+    report.print_breaches(observation, audit.judge(entry, observation.conduct), write)
   }) catch e {
     message = match e {
       candump.Problem(problem) => problem.message
@@ -161,15 +176,18 @@ fn check_log(
     fail Trouble { message: "no frame in the log belongs to a pair; name the pairs with --pair" }
   }
 
+  prove tally.has_fault() == frames_showed_fault()
+  prove tally.has_loss() == frames_showed_loss()
+  prove audit.has_breach() == frames_showed_breach()
   closing = bench.finish()
   for index, observation in closing {
-    invariant adds_up(tally, closing[..index])
+    invariant adds_up(tally, false, closing[..index])
 
     tally.add(observation)
     report.print(observation, write)
   }
 
-  if audit.has_unchecked_terms() { tally.note_unchecked_terms() }
+  tally.add_audit(audit)
   write(tally.summary())
   report.print_scores(audit, write)
   tally
@@ -220,6 +238,8 @@ fn Request.each_frame<E>(self, visit: fn(Micros, CanId, Data) fails E) {
 
 // Judges the frames as `check` would, and fails if one breaks a term.
 fn Request.rehearse(self) {
+  claim succeeds == not frames_showed_breach()
+
   pairing = Pairing([@options.pair]) catch _ { panic("one pair can't overlap") }
   var bench = Bench(pairing, Limits { timeout: standard_timeout, tolerance: 0 })
   var audit = Audit(@terms, tolerance: 0), line_number = 0
@@ -236,6 +256,9 @@ fn Request.rehearse(self) {
 }
 
 fn generate_log(hex: [Text], options: GenerateOptions, write: fn([u8]) fails io.Error) {
+  // Under terms, no frame is printed until all of them have been judged.
+  claim before candump.format(_, _, _, _) { options.terms is none or Request.rehearse returned _ }
+
   padding = parse_padding(options.padding)
   listed = read_terms(options.terms)
   request = Request { payload: read_payload(hex, options.file), terms: listed, padding, options }
@@ -247,7 +270,10 @@ fn main() -> u8 {
   // A bench script goes by the exit code. It's the verdict on the log, or 2 if anything failed.
   claim cli.read called
   claim (result == 2 and cli.read never failed) == (io.with_stdout failed _)
-  claim if result != 2 { check_log never failed and generate_log never failed }
+  claim if result != 2 {
+    check_log never failed and generate_log never failed and read_terms never failed
+  }
+
   claim if result != 2 {
     after cli.read<Command>(_, _, _, _, _) returned :check(_, _) { check_log returned _ }
   }

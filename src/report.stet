@@ -21,9 +21,15 @@ pub inline fn print<E>(observation: Observation, write: fn([u8]) fails E) {
   }
 }
 
-pub fn print_breach<E>(observation: Observation, breach: Breach, write: fn([u8]) fails E) {
-  culprit = describe_culprit(breach.side, observation.route.pair)
-  write("{describe_place(observation)} {culprit}: broke its term {describe_breach(breach)}\n")
+pub inline fn print_breaches<E>(
+  observation: Observation,
+  breaches: [Breach],
+  write: fn([u8]) fails E,
+) {
+  for breach in breaches {
+    culprit = describe_culprit(breach.side, observation.route.pair)
+    write("{describe_place(observation)} {culprit}: broke its term {describe_breach(breach)}\n")
+  }
 }
 
 // Writes one line for each identifier that has terms, and each bus that it was checked on.
@@ -156,19 +162,19 @@ pub inline fn Tally.add(edit self, observation: Observation) {
     match found {
       :delivered(_, _) => @delivered += 1
       :abandoned(_) | :refused(_) | :cut_off(_) | :missed_start => @undelivered += 1
-      :fault(fault) => @add_fault(blame(fault))
+      :fault(fault) => match blame(fault) {
+        :sender => @sender_faults += 1
+        :receiver => @receiver_faults += 1
+      }
     }
   }
 }
 
-pub fn Tally.add_fault(edit self, side: Side) {
-  match side {
-    :sender => @sender_faults += 1
-    :receiver => @receiver_faults += 1
-  }
+pub fn Tally.add_audit(edit self, audit: Audit) {
+  @sender_faults += audit.sender_faults
+  @receiver_faults += audit.receiver_faults
+  @has_unchecked_terms = audit.has_unchecked_terms()
 }
-
-pub fn Tally.note_unchecked_terms(edit self) { @has_unchecked_terms = true }
 
 pub fn Tally.verdict(self) -> Verdict {
   if @sender_faults > 0 or @receiver_faults > 0 { return :faulty }
