@@ -71,9 +71,9 @@ soon as it's granted, `--gap-within-blocks` lets that piece keep no gap. `genera
 | Exit code | Means |
 |-|-|
 | 0 | Every message was delivered, and nobody was at fault. |
-| 1 | Somebody broke the agreement. |
+| 1 | Somebody broke the agreement, or a term. |
 | 2 | The command line or the input was unusable, or no frame belonged to a pair. |
-| 3 | Nobody was at fault, but a message was refused, or was cut off by the start or end of the log. |
+| 3 | Nobody was at fault, but a message was refused, or was cut off by the start or end of the log, or an identifier with terms sent no checked frame. |
 
 Where a log leaves room for doubt, the checker has these limits:
 - The sender has the gap on top of the timeout, so a receiver that gives up after ISO-TP's flat
@@ -88,14 +88,57 @@ Where a log leaves room for doubt, the checker has these limits:
   joining two loggers' files can turn a cut-off message into a timeout, and a side that dies leaving
   only error frames gives exit code 3 and isn't named.
 
+## Holding each unit to its own terms
+
+A car maker's specification is stricter than ISO-TP, so both commands take `--terms FILE`. Each line
+has an identifier and one or more terms, which bind it on every bus. Blank lines and lines that begin
+with `#` are skipped.
+
+    768 delay=25ms waits=2 block=4..16 gap=500us..10ms padding=AA
+    760 padding=55
+
+| Term | Judges its | Is broken by | Shown |
+|-|-|-|-|
+| `delay` | replies that are due, and pieces that have permission | coming more than this plus `--tolerance` after the message's latest step; a piece has the gap on top | the time since that step |
+| `waits` | replies that are due | each wait beyond this many in a row in one message | its place in the run |
+| `block` | grants, even those that bind nobody | a size outside the range; 0 is just the number 0 | the size |
+| `gap` | grants, likewise | a gap outside the range; a reserved one counts as 127 ms | the gap |
+| `padding` | frames | fewer than eight bytes, or any other byte after a single frame's payload, a reply's third byte or a delivered message's end | the frame in hex |
+
+Ranges include their ends, and a single value is a range too. Malformed frames aren't judged, and a
+grant that breaks a term still binds the sender. Neither `delay` nor `waits` is judged in a message
+that has timed out or counts as restarted, or once its sender has sent a piece without permission or
+a malformed frame. Nor is `delay` judged for the first reply to a block in which a piece came too
+soon. An empty file, a line that can't be read, an unknown or repeated term, a repeated identifier or
+a backward range gives exit code 2 before any output.
+
+For `check`, terms don't change which pairs are checked. A breach is a fault by the side that sent
+the frame, and follows that frame's other lines. Only an identifier's first breach of each term on
+each bus is printed, and counted in the summary's faults. The lines after the summary count them all:
+
+    $ printf '768 gap=500us..2ms waits=2\n761 padding=55\n' > terms.txt
+    $ brakebench check --pair 760:768 --terms terms.txt bench.log
+    line 2 (0.000500) can0 760:768 FAULT by receiver 768: broke its term gap=500us..2ms with 5ms
+    line 7 (0.027500) can0 760:768 delivered 22 bytes from line 1: 0102030405060708090A0B0C0D0E0F10111213141516
+    messages: 1 delivered, 0 not delivered
+    faults: 0 by senders, 1 by receivers
+    frames: 7 checked, 0 of other identifiers
+    terms broken by 768 on can0: gap 1 of 2, waits 0 of 3
+    terms not checked for 761: no frames
+
+For `generate`, a side with a `padding` term pads with that byte, whatever `--padding` says. If any
+frame would still break a term, it prints nothing and exits with 2, naming the term. Identifiers
+outside the pair are ignored.
+
 ## What's proved, and what's tested
 
 The proofs hold both commands to one statement of the agreement, in src/agreement.stet. What the
 checker has to find, with its excuses, is in src/judgment.stet, and src/fairness.stet proves that
 fair. All three are our reading of the standard. Nothing has been compared with a real bench's log
-or another ISO-TP implementation.
+or another ISO-TP implementation. The rules for terms are in src/compliance.stet.
 
-Proved of `check`, for every run of frames once their lines have been parsed:
+Proved of `check`, for every run of frames once their lines have been parsed, and leaving aside the
+faults that terms add:
 - A piece with the wrong number abandons its message, and delivers nothing.
 - A delivered message is the bytes of its frames, in order, up to the announced length and no
   further, so padding never enters it. It is delivered as soon as it reaches that length.
@@ -115,8 +158,19 @@ Proved of `check`, for every run of frames once their lines have been parsed:
 - A frame goes to the right direction of its own pair, on its own bus, and changes no other. What's
   found there depends on no other pair, except for the times at which the log begins and ends. Every
   named pair is checked, and no identifier is in two pairs.
-- The exit code is 2 if reading failed, a line was refused, or no frame was checked. When it isn't
-  2, it's 1 if any fault was found, 3 if not but some message wasn't delivered, and otherwise 0.
+
+Proved of `check` with terms, once those have been parsed:
+- All of the above still holds, so terms change no payload and hide no other finding.
+- Each term judges just the frames that the table and its excuses say, is broken just when they say,
+  and shows the right value.
+- A breach is only blamed on the side that sent the frame, for a term of its own that the frame
+  broke. If any frame breaks a term, some breach counts as a fault.
+- A side is only blamed for `delay` or `waits` in its own turn. While a direction's frames all keep
+  the agreement, no excuse hides a frame that's late or a wait too many.
+
+Proved of `check`'s exit code, with terms or without: it's 2 if reading failed, a line was refused,
+or no frame was checked. When it isn't 2, it's 1 if any fault or breach was found, 3 if not but some
+message wasn't delivered or some identifier with terms has no score, and otherwise 0.
 
 Proved of `generate`, for every payload and profile, up to where its frames are printed:
 - Every piece has the next number, fits in the latest block and keeps the latest gap. Neither side
@@ -124,6 +178,10 @@ Proved of `generate`, for every payload and profile, up to where its frames are 
 - The replies are the profile's answers in order, and each frame comes as early as those allow.
 - The frames carry the payload's bytes in order, and end exactly when all are carried. A payload of
   up to seven bytes is one single frame, and a longer one is one message of pieces.
+
+That generated frames keep their terms is checked on every call: `generate` runs them through the
+checker, and is proved to format none for printing unless that finds no breach. That it then prints
+the same frames, and pads as the terms say, is only tested.
 
 Proved of both:
 - Each of the 256 gap codes means what the standard's table says.
@@ -134,8 +192,11 @@ Only tested:
 - Parsing a log's lines, and which are skipped, so that no frame goes unread. Parsing the command
   line, and passing its values and the lines' numbers on. Which pairs are the standard ones. That a
   usable log doesn't exit with 2.
+- Parsing a terms file, and passing it and `--tolerance` on. That each identifier's scores and first
+  breaches are kept apart by bus.
 - All that's printed: the report's words and order, the identifier beside a side's name, the
-  summary, and the generated lines with their identifiers. That `generate` reaches its last frame.
+  summary, the scores, and the generated lines with their identifiers. That `generate` reaches its
+  last frame.
 - That one side's fault doesn't get the other blamed, as when a reply crosses a new message, or a
   receiver loses a piece that came too soon. Tests play a correct receiver, prompt or slow, against a
   sender that does anything, and a correct sender against any receiver. The limits above have the
@@ -146,4 +207,5 @@ compare interleaved pairs with each pair alone, and run a 5 MB message through t
 
 Arithmetic and indexes that aren't proved safe are checked at run time. Each command handles about
 three million frames a second. `check` keeps the messages under way in memory, and a small record for
-each direction that it has seen. `generate` keeps the payload.
+each direction that it has seen. `generate` keeps the payload. Under terms, it keeps a second copy and
+takes about half as long again.

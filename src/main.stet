@@ -25,9 +25,10 @@ type Command =
 data CheckOptions {
   pairs: List<Pair>,  // two identifiers that talk, as in 760:768, in place of the standard pairs
   timeout: Timeout = standard_timeout * 1us,  // how long either side may keep the other waiting
-  tolerance: Tolerance = 0s,  // let a gap or a retry be early by this much, as in 100us
+  // let a gap or a retry be this early, or a delay this late, as in 100us
+  tolerance: Tolerance = 0s,
   gap_within_blocks: Bool,  // let the first piece of each block come with no gap
-  terms: cli.File?,  // hold each identifier to its terms in this file
+  terms: cli.File?,         // hold each identifier to its terms in this file
 }
 
 type Timeout = Duration where it > 0s, "must be more than 0"
