@@ -20,6 +20,8 @@ None.
 12. A side that keeps its terms is never blamed for them, and a log in which one is broken never
     passes.
 13. Frames generated under terms always keep them.
+14. Under `--tick`, every frame falls on a tick, and no two share one.
+15. `--tick` never changes a frame's bytes, or the order of the frames.
 
 ## Other rules
 - The log is taken to be complete. A frame that the logger lost looks like one that was never sent.
@@ -64,3 +66,8 @@ None.
 - For `delay`, a piece always has the gap on top, even the first of a message, and even with
   `--gap-within-blocks`.
 - `generate` never changes a time or an answer to keep a term, and judges `delay` with no tolerance.
+- Under `--tick`, the frame time, each gap with its frame time, and each wait still last in full,
+  counted from where the earlier frame was put. A frame takes the first tick that allows for that, so
+  putting one off can put off all the rest.
+- Terms judge the times on the tick, so a tick can make `generate` refuse a `delay` term that it
+  would keep without one.
