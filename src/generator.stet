@@ -19,11 +19,16 @@ pub type Payload = List<u8> where 1 <= it.size <= max_length
 // How long one frame takes on the bus. With the longest gap, it still has to be within the timeout.
 pub type FrameTime = Int where 1 <= it <= standard_timeout - longest_gap
 
+// The step of a replay rig's clock. Times are whole microseconds, so a tick of 1 moves nothing. The
+// timeout is a whole number of ticks, so a frame that was in time still is when it's put off.
+pub type Tick = Int where 1 <= it <= 100_000 and standard_timeout % it == 0
+
 pub type Generator {
   pub readonly payload: read Payload,
   pub readonly frame_time: FrameTime,
+  pub readonly tick: Tick,
   profile: Profile,
-  earliest: Micros,  // When the next frame can end, if there is no gap to keep.
+  earliest: Micros,  // When the next frame can end, if there is no gap or tick to keep.
   sent: Size = 0,
   pieces: Size = 0,
   replies: Size = 0,
@@ -42,6 +47,7 @@ pub type Generator {
   claim (@sent == 0) == @history.is_empty()
   claim if 0 < @sent < @payload.size { announced(@history) == @payload.size }
   claim if @history.last() is some(last) { @earliest >= last.time + @frame_time }
+  claim if @history.last() is some(last) { last.time % @tick == 0 }
   claim if @history.last() is some(last) and @last_piece is some(time) { time <= last.time }
   claim if @history.last() is some(last) {
     @earliest - last.time <= if has_room(@history) { @frame_time } else { standard_timeout }
@@ -55,22 +61,28 @@ spec fn due_answer(profile: Profile, frames: [TimedFrame]) -> Answer {
   if given < profile.opening.size { profile.opening[given] } else { :grant(profile.last) }
 }
 
+spec fn is_first_tick_from(due: Int, time: Int, tick: Tick) -> Bool {
+  time % tick == 0 and time - tick < due <= time
+}
+
 pub fn Generator.new(
   payload: Payload,
   take profile: Profile,
   start: Micros,
   frame_time: FrameTime,
+  tick: Tick = 1,
 ) -> Generator {
   claim result.payload == payload and result.profile == profile and result.history.is_empty()
-  claim result.earliest == start and result.frame_time == frame_time
+  claim result.earliest == start and result.frame_time == frame_time and result.tick == tick
 
-  Generator { payload, profile, frame_time, earliest: start }
+  Generator { payload, profile, frame_time, tick, earliest: start }
 }
 
 pub fn Generator.next(edit self) -> TimedFrame? {
   spec before = old @history
   claim @history == if result is some(timed) { before + [timed] } else { before }
   claim @payload == old @payload and @profile == old @profile and @frame_time == old @frame_time
+  claim @tick == old @tick
 
   // Every piece respects the latest block size and minimum gap, and has the next number.
   claim if result is some(timed) and timed.frame is :piece(number, _) {
@@ -108,12 +120,13 @@ pub fn Generator.next(edit self) -> TimedFrame? {
     }
   }
 
-  // No frame dawdles: only a piece can be later than it might have been, and just by its gap.
+  // No frame dawdles: each takes the first tick that it can, which for a piece is after its gap.
   claim if result is some(timed) {
     if timed.frame is :piece(_, _) and last_piece_time(before) is some(previous) {
-      timed.time == max(old @earliest, previous + latest_gap(before) + @frame_time)
+      after_gap = previous + latest_gap(before) + @frame_time
+      is_first_tick_from(max(old @earliest, after_gap), timed.time, @tick)
     } else {
-      timed.time == old @earliest
+      is_first_tick_from(old @earliest, timed.time, @tick)
     }
   }
 
@@ -154,7 +167,7 @@ fn Generator.open(edit self) -> TimedFrame {
   @sent = if length <= capacity { length } else { first_capacity(length) }
   bytes = copy @payload[..@sent]
   opening = if length <= capacity { Frame.single(bytes) } else { Frame.first(length, bytes) }
-  timed = TimedFrame { time: @earliest, frame: opening }
+  timed = TimedFrame { time: @earliest.round_up(@tick), frame: opening }
   @earliest = timed.time + @frame_time
   @history = proof_only(@history + [timed])
   timed
@@ -164,12 +177,9 @@ fn Generator.open(edit self) -> TimedFrame {
 fn Generator.send_piece(edit self, gap: Micros) -> TimedFrame {
   proved require @sent > 0
 
-  time = if @last_piece is some(last) {
-    max(@earliest, last + gap + @frame_time)
-  } else {
-    @earliest
-  }
+  due = if @last_piece is some(last) { max(@earliest, last + gap + @frame_time) } else { @earliest }
 
+  time = due.round_up(@tick)
   end = min(@sent + capacity, @payload.size)
   timed = TimedFrame { time, frame: :piece((@pieces + 1) % 16, copy @payload[@sent..end]) }
   @sent = end
@@ -189,7 +199,7 @@ fn Generator.reply(edit self) -> TimedFrame {
     :wait(hold) => (Reply.wait, hold)
   }
 
-  timed = TimedFrame { time: @earliest, frame: :reply(reply) }
+  timed = TimedFrame { time: @earliest.round_up(@tick), frame: :reply(reply) }
   @replies += 1
   @grant = if reply is :proceed(grant) { grant } else { none }
   @pieces_in_block = 0
