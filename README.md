@@ -29,6 +29,19 @@ order, and the last one repeats:
 `--file` takes the payload's raw bytes from a file. `--help` lists the options for padding, the
 bus's name and timing.
 
+A replay rig sends only on its clock's tick, one frame to a tick. With `--tick`, every time is a whole
+multiple of the tick, counted from 0 and not from `--start`:
+
+    $ brakebench generate -p 760:768 --profile 0:0ms --start 1.2345s --tick 10ms 0102030405060708
+    (1.240000) can0 760#1008010203040506
+    (1.250000) can0 768#300000CCCCCCCCCC
+    (1.260000) can0 760#210708CCCCCCCCCC
+
+The frames and their order stay the same. Each is put off to the first free tick that still leaves
+room for the frame time, the gap and any wait. So with a gap of 5 ms and the usual frame time of
+0.5 ms, pieces come 6 ms apart on a tick of 1 ms. A tick must be from 1us to 100ms, and go into one
+second a whole number of times. Any other gives exit code 2 before any output.
+
 ## Checking a log
 
 The log is in the format of `candump -L`, in a file or on standard input. Blank lines and lines that
@@ -127,8 +140,8 @@ each bus is printed, and counted in the summary's faults. The lines after the su
     terms not checked for 761: no frames
 
 For `generate`, a side with a `padding` term pads with that byte, whatever `--padding` says. If any
-frame would still break a term, it prints nothing and exits with 2, naming the term. Identifiers
-outside the pair are ignored.
+frame would still break a term, it prints nothing and exits with 2, naming the term. Under `--tick`,
+it's the times on the tick that are judged. Identifiers outside the pair are ignored.
 
 ## What's proved, and what's tested
 

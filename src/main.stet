@@ -10,7 +10,7 @@ import ./bench { Bench, Observation, Unusable }
 import ./candump { BusName, Entry }
 import ./channel { Limits }
 import ./frame { Data, Micros, max_length, standard_timeout }
-import ./generator { FrameTime, Generator, Payload }
+import ./generator { FrameTime, Generator, Payload, Tick }
 import ./profile { Profile }
 import ./report { Tally, has_fault, has_loss }
 import ./terms { Terms }
@@ -43,6 +43,7 @@ data GenerateOptions {
   bus: BusName = "can0",  // the name of the bus
   start: Start = 0s,  // the time of the first frame
   frame_time: FrameDuration = 500us,  // how long a frame takes on the bus
+  tick: TickDuration = 1us,  // put each frame off to a multiple of this, a replay rig's tick
   terms: cli.File?,  // pad as this file's terms say, and print nothing if one would be broken
 }
 
@@ -50,6 +51,10 @@ type Start = Duration where it >= 0s, "can't be negative"
 
 type FrameDuration = Duration
   where FrameTime.of(it.micros()) is not none, "must be from 1us to 873ms"
+
+type TickDuration = Duration
+  where Tick.of(it.micros()) is not none,
+    "must be from 1us to 100ms, and go into 1s a whole number of times"
 
 Command is cli.Cli
 CheckOptions is cli.Cli { pairs as "-p --pair ID:ID", terms as "--terms FILE" }
@@ -228,7 +233,7 @@ fn Request.each_frame<E>(self, visit: fn(Micros, CanId, Data) fails E) {
   sender_padding = terms.padding_of(@terms, pair.sender) else @padding
   receiver_padding = terms.padding_of(@terms, pair.receiver) else @padding
   (start, frame_time) = (@options.start.micros(), @options.frame_time.micros())
-  for timed in Generator(@payload, @options.profile, start, frame_time) {
+  for timed in Generator(@payload, @options.profile, start, frame_time, @options.tick.micros()) {
     if timed.frame is :reply(_) {
       visit(timed.time, pair.receiver, timed.frame.encode(receiver_padding))
     } else {

@@ -1,5 +1,6 @@
 // These tests run the real main on a simulated machine.
 import codec
+import sim
 import server/scenarios { CommandResult, run_command, write_file }
 
 fn with_tool(scene: fn()) { scenarios.run(main, autostart: false, scene) }
@@ -729,6 +730,118 @@ test "generate refuses just the frames that check would blame for a term" (
     (_, reason) = log.stderr.cut_text("would break its term ")
     expect reason is some(breach) and result.stdout.contains("broke its term {breach}")
     expect not log.stderr.contains("padding")
+  })
+}
+
+test "--tick counts from time 0, and not from --start" with scenarios {
+  stdout = """
+    (1.240000) can0 760#1008010203040506
+    (1.250000) can0 768#300000CCCCCCCCCC
+    (1.260000) can0 760#210708CCCCCCCCCC
+
+    """
+
+  with_tool(() => {
+    generate = "generate -p 760:768 --profile 0:0ms --start 1.2345s"
+    expect run_command("{generate} --tick 10ms 0102030405060708") == CommandResult { stdout }
+
+    single = "generate -p 7E0:7E8 --profile 8:5ms --start 1700000000.000001s"
+    expect run_command("{single} --tick 100ms 1003")
+      == CommandResult { stdout: "(1700000000.100000) can0 7E0#021003CCCCCCCCCC\n" }
+  })
+}
+
+test "--tick puts off a frame whose tick is taken" with scenarios {
+  stdout = """
+    (0.000000) can1 760#1016010203040506
+    (0.001000) can1 768#300200
+    (0.002000) can1 760#210708090A0B0C0D
+    (0.003000) can1 760#220E0F1011121314
+    (0.004000) can1 768#300200
+    (0.005000) can1 760#231516
+
+    """
+
+  generate = "generate -p 760:768 --profile 2:0ms --tick 1ms --padding none --bus can1"
+  with_tool(() => {
+    expect run_command("{generate} 0102030405060708090A0B0C0D0E0F10111213141516")
+      == CommandResult { stdout }
+  })
+}
+
+test "--tick leaves alone frames that are on ticks already" with scenarios {
+  stdout = """
+    (0.000000) can0 760#1016010203040506
+    (0.000500) can0 768#300205CCCCCCCCCC
+    (0.001000) can0 760#210708090A0B0C0D
+    (0.006500) can0 760#220E0F1011121314
+    (0.007000) can0 768#310000CCCCCCCCCC
+    (0.027000) can0 768#300001CCCCCCCCCC
+    (0.027500) can0 760#231516CCCCCCCCCC
+
+    """
+
+  generate = "generate -p 760:768 --profile 2:5ms,wait:20ms,0:1ms --tick 100us"
+  with_tool(() => {
+    expect run_command("{generate} 0102030405060708090A0B0C0D0E0F10111213141516")
+      == CommandResult { stdout }
+  })
+}
+
+test "terms pad and judge the frames as --tick places them" with scenarios {
+  stdout = """
+    (0.002000) can0 760#100E010203040506
+    (0.004000) can0 768#300000AAAAAAAAAA
+    (0.006000) can0 760#210708090A0B0C0D
+    (0.008000) can0 760#220E555555555555
+
+    """
+
+  plain = "generate -p 760:768 --profile 0:0ms --start 300us 0102030405060708090A0B0C0D0E"
+  ticked = "{plain} --tick 2ms"
+  with_tool(() => {
+    expect run_under("768 padding=AA\n760 padding=55\n", ticked) == CommandResult { stdout }
+    expect run_under("768 delay=2ms padding=AA\n760 padding=55", ticked) == CommandResult { stdout }
+    expect run_under("768 delay=1ms", plain).exit_code == 0
+    expect run_under("768 delay=1ms", ticked)
+      == refusal("768 would break its term delay=1ms with 2ms")
+  })
+}
+
+test "a tick is from 1us to 100ms, and goes into a second" with scenarios {
+  generate = "generate -p 760:768 --profile 0:0ms"
+  with_tool(() => {
+    for tick in ["0s", "3ms", "125ms", "1s", "3us", "128us", "-1ms", "1.5us", "10", "soon"] {
+      result = run_command("{generate} --tick {tick} 1003")
+      expect result.exit_code == 2 and result.stdout == "" and result.stderr.contains("--tick")
+    }
+
+    for tick in ["1us", "64us", "2.5ms", "62.5ms", "0.1s"] {
+      expect run_command("{generate} --tick {tick} 1003")
+        == CommandResult { stdout: "(0.000000) can0 760#021003CCCCCCCCCC\n" }
+    }
+
+    expect run_command("generate --help").stdout.contains("--tick TIME")
+    expect run_command("check --tick 1ms", input: clean_log).exit_code == 2
+  })
+}
+
+test "check passes whatever generate prints on a rig's tick" (
+  payload: Payload,
+  profile: Profile,
+  start: u32,
+  frame_time: FrameTime,
+) with scenarios {
+  tick = sim.one_of([100, 1000, 2000, 10_000, 100_000])
+  times = "--start {start}us --frame-time {frame_time}us --tick {tick}us"
+  with_tool(() => {
+    log = run_command("generate -p 7E0:7E8 --profile {profile} {times} -f -", input: payload)
+    result = run_command("check", input: log.stdout)
+    expect log.exit_code == 0 and result.exit_code == 0
+    expect result.stdout.contains("from line 1: {codec.hex(payload).upper_ascii()}\n")
+    for line in log.stdout.lines() {
+      expect candump.parse(line) is some(entry) and entry.time % tick == 0
+    }
   })
 }
 

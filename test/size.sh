@@ -9,6 +9,13 @@ seq 1 900000 | head -c 5000000 > payload
 od -An -v -tx1 payload | tr -d ' \n' | tr a-f A-F > expected
 head -n 1 report | sed 's/.*: //' | tr -d '\n' | cmp - expected
 
+# On a rig's tick it has the same frames, each on a tick of its own, and still keeps the agreement.
+"$PROGRAM" generate -p 7E0:7E8 --profile 8:1ms,wait:50ms,255:200us -f payload --tick 1ms > tick.log
+cut -d ' ' -f 2- long.log > frames
+cut -d ' ' -f 2- tick.log | cmp - frames
+[ "$(cut -d ' ' -f 1 tick.log | uniq | grep -c '000)$')" = "$(grep -c '' long.log)" ]
+"$PROGRAM" check tick.log > report
+
 # Its terms are judged to the last frame, by both commands.
 printf '7E8 delay=50ms waits=1 block=8..255 gap=200us..1ms padding=CC\n7E0 delay=500us\n' > terms
 "$PROGRAM" generate -p 7E0:7E8 --profile 8:1ms,wait:50ms,255:200us -f payload --terms terms | cmp - long.log
