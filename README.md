@@ -185,10 +185,13 @@ Proved of `check`'s exit code, with terms or without: it's 2 if reading failed, 
 or no frame was checked. When it isn't 2, it's 1 if any fault or breach was found, 3 if not but some
 message wasn't delivered or some identifier with terms has no score, and otherwise 0.
 
-Proved of `generate`, for every payload and profile, up to where its frames are printed:
+Proved of `generate`, for every payload, profile and tick, up to where its frames are printed:
 - Every piece has the next number, fits in the latest block and keeps the latest gap. Neither side
   outlasts the standard timeout.
-- The replies are the profile's answers in order, and each frame comes as early as those allow.
+- The replies are the profile's answers in order, and each frame comes as early as those, the frame
+  time and the tick allow.
+- Every frame falls on a tick, and no two share one.
+- A tick changes no frame, and not their order, and no frame comes earlier than it does without one.
 - The frames carry the payload's bytes in order, and end exactly when all are carried. A payload of
   up to seven bytes is one single frame, and a longer one is one message of pieces.
 
@@ -204,7 +207,7 @@ Proved of both:
 Only tested:
 - Parsing a log's lines, and which are skipped, so that no frame goes unread. Parsing the command
   line, and passing its values and the lines' numbers on. Which pairs are the standard ones. That a
-  usable log doesn't exit with 2.
+  usable log doesn't exit with 2. Which values `--tick` accepts.
 - Parsing a terms file, and passing it and `--tolerance` on. That each identifier's scores and first
   breaches are kept apart by bus.
 - All that's printed: the report's words and order, the identifier beside a side's name, the

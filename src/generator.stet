@@ -48,6 +48,7 @@ pub type Generator {
   claim if 0 < @sent < @payload.size { announced(@history) == @payload.size }
   claim if @history.last() is some(last) { @earliest >= last.time + @frame_time }
   claim if @history.last() is some(last) { last.time % @tick == 0 }
+  claim every timed in @history { timed.time < @earliest }
   claim if @history.last() is some(last) and @last_piece is some(time) { time <= last.time }
   claim if @history.last() is some(last) {
     @earliest - last.time <= if has_room(@history) { @frame_time } else { standard_timeout }
@@ -110,6 +111,11 @@ pub fn Generator.next(edit self) -> TimedFrame? {
 
   claim if result is some(timed) and before.last() is some(last) {
     timed.time >= last.time + @frame_time
+  }
+
+  // The rig can play every frame: it's on a tick, and a later one than any frame before it.
+  claim if result is some(timed) {
+    timed.time % @tick == 0 and every earlier in before { earlier.time < timed.time }
   }
 
   // Each reply is the profile's next answer, and a wait is held for as long as the profile says.
@@ -206,4 +212,44 @@ fn Generator.reply(edit self) -> TimedFrame {
   @earliest = timed.time + max(hold, @frame_time)
   @history = proof_only(@history + [timed])
   timed
+}
+
+// Whether both are at the same place in the same transfer, and this one is no sooner.
+spec fn Generator.trails(self, other: Generator) -> Bool {
+  @payload == other.payload
+    and @profile == other.profile
+    and @frame_time == other.frame_time
+    and @sent == other.sent
+    and @pieces == other.pieces
+    and @replies == other.replies
+    and @grant == other.grant
+    and @pieces_in_block == other.pieces_in_block
+    and @earliest >= other.earliest
+    and if other.last_piece is some(sooner) {
+      @last_piece is some(later) and later >= sooner
+    } else {
+      @last_piece is none
+    }
+}
+
+// A tick changes no frame, drops or adds none, keeps their order, and brings none forward. Nothing
+// calls this. It's here to be proved, since a claim can't call `next`.
+pub fn a_tick_only_puts_frames_off(
+  payload: Payload,
+  profile: Profile,
+  start: Micros,
+  frame_time: FrameTime,
+  tick: Tick,
+) -> Bool {
+  claim result
+
+  var plain = Generator(payload, profile, start, frame_time)
+  var ticked = Generator(payload, profile, start, frame_time, tick)
+  loop {
+    invariant ticked.trails(plain) and plain.tick == 1
+
+    sooner = plain.next() else return ticked.next() is none
+    later = ticked.next() else return false
+    if later.frame != sooner.frame or later.time < sooner.time { return false }
+  }
 }
