@@ -29,8 +29,8 @@ order, and the last one repeats:
 `--file` takes the payload's raw bytes from a file. `--help` lists the options for padding, the
 bus's name and timing.
 
-A replay rig sends only on its clock's tick, one frame to a tick. With `--tick`, every time is a whole
-multiple of the tick, counted from 0 and not from `--start`:
+A replay rig sends only on its clock's tick, one frame to a tick. With `--tick`, every time is a
+whole multiple of the tick, counted from 0 and not from `--start`:
 
     $ brakebench generate -p 760:768 --profile 0:0ms --start 1.2345s --tick 10ms 0102030405060708
     (1.240000) can0 760#1008010203040506
