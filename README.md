@@ -89,6 +89,9 @@ soon as it's granted, `--gap-within-blocks` lets that piece keep no gap. `genera
 | 3 | Nobody was at fault, but a message was refused, or was cut off by the start or end of the log, or an identifier with terms sent no checked frame. |
 
 Where a log leaves room for doubt, the checker has these limits:
+- The log is taken to be complete, so frames that the logger lost can get a correct side blamed, or
+  join the start of one message to the end of another.
+- A reply in the middle of a block binds nobody, so a sender that obeys it can be blamed too.
 - The sender has the gap on top of the timeout, so a receiver that gives up after ISO-TP's flat
   second, on a piece that comes after 1.1 s with a gap of 127 ms, is blamed for its silence.
 - The first reply to come is taken for the one that was owed, so after a sender's fault, a receiver
@@ -98,8 +101,8 @@ Where a log leaves room for doubt, the checker has these limits:
 - A last line with no line break is taken as it is, so if the logger cut whole bytes off it, the
   side that sent it can be blamed for a short frame.
 - Any data frame, on any bus, shows that the logger was running, and an error frame doesn't, so
-  joining two loggers' files can turn a cut-off message into a timeout, and a side that dies leaving
-  only error frames gives exit code 3 and isn't named.
+  joining two loggers' files can turn a cut-off message or a missed start into a fault, and a side
+  that dies leaving only error frames gives exit code 3 and isn't named.
 
 ## Holding each unit to its own terms
 
@@ -146,58 +149,63 @@ it's the times on the tick that are judged. Identifiers outside the pair are ign
 ## What's proved, and what's tested
 
 The proofs hold both commands to one statement of the agreement, in src/agreement.stet. What the
-checker has to find, with its excuses, is in src/judgment.stet, and src/fairness.stet proves that
-fair. All three are our reading of the standard. Nothing has been compared with a real bench's log
-or another ISO-TP implementation. The rules for terms are in src/compliance.stet.
+checker has to find, and when it excuses a side, is in src/judgment.stet, and the rules for terms are
+in src/compliance.stet. These are our reading of the standard. Nothing has been compared with a real
+bench's log or another ISO-TP implementation.
 
-Proved of `check`, for every run of frames once their lines have been parsed, and leaving aside the
-faults that terms add:
+The proofs begin once the log, the terms and the options have been parsed, and end before anything
+is printed. Below, a *direction* is one side's messages to the other on one bus, with the replies to
+them. A *missed start* is a message that began before the log did.
+
+Proved of `check`, for any frames, leaving aside the faults that terms add:
 - A piece with the wrong number abandons its message, and delivers nothing.
 - A delivered message is the bytes of its frames, in order, up to the announced length and no
   further, so padding never enters it. It is delivered as soon as it reaches that length.
 - Each fault, delivery and loss is found exactly when the frames show it, once, and with the right
   numbers. That covers blocks, gaps, timeouts and the end of the log.
-- A side is only blamed for being late, or for a frame of its own that the agreement forbids, given
-  the message that the checker has under way. In each direction of a pair, the side that breaks it
-  first is always blamed, unless a missed start is reported there. After either, the excuses in
-  NOTES.md can let a further fault go.
-- If a reply is due, a sender that has waited `--timeout` less `--tolerance` since the message's
-  latest step is never blamed for starting again. What's found at that frame is what any longer wait
-  shows.
-- `--gap-within-blocks` hides no finding at any frame but that a block's first piece came too soon,
-  and adds none but a missing reply that such a piece would have excused. So it changes no payload.
-- A direction's frames show no fault and no missed start just when all of them keep the agreement.
-- If a direction's frames all keep the agreement, none is blamed, whenever the logger was started.
-- A frame goes to the right direction of its own pair, on its own bus, and changes no other. What's
-  found there depends on no other pair, except for the times at which the log begins and ends. Every
-  named pair is checked, and no identifier is in two pairs.
+- A side is only blamed for being late, or for a frame of its own that the agreement forbids in the
+  message that the checker takes to be under way.
+- In each direction, the side that breaks the agreement first is always blamed, unless a missed start
+  was reported there. After a fault or a missed start, the excuses in NOTES.md can let a fault go.
+- If a reply is due, a sender that has waited `--timeout` less `--tolerance` is never blamed for
+  starting again. The findings are the same as after any longer wait.
+- `--gap-within-blocks` changes no payload. At any frame, all that it can hide is that a block's
+  first piece came too soon, and all that it can add is a missing reply that this would have excused.
+- A direction's frames show no fault and no missed start if, and only if, they all keep the agreement.
+- If they all keep it, none of them is blamed, even if the logger was started partway through.
+- A frame goes to the right direction of its own pair, and changes no other. What's found there
+  depends on no other pair, except for the times at which the log begins and ends. The frames of
+  every named pair are checked, and no identifier is in two pairs.
 
-Proved of `check` with terms, once those have been parsed:
+Proved of `check` with terms:
 - All of the above still holds, so terms change no payload and hide no other finding.
-- Each term judges just the frames that the table and its excuses say, is broken just when they say,
-  and shows the right value.
+- Each term judges a frame just as "Holding each unit to its own terms" says, and a breach has the
+  right value.
 - A breach is only blamed on the side that sent the frame, for a term of its own that the frame
-  broke. If any frame breaks a term, some breach counts as a fault.
+  broke.
+- If any term is broken, at least one breach counts as a fault. That the first breach of every term
+  is reported, for each identifier and bus, is only tested.
 - A side is only blamed for `delay` or `waits` in its own turn. While a direction's frames all keep
   the agreement, no excuse hides a frame that's late or a wait too many.
 
-Proved of `check`'s exit code, with terms or without: it's 2 if reading failed, a line was refused,
-or no frame was checked. When it isn't 2, it's 1 if any fault or breach was found, 3 if not but some
-message wasn't delivered or some identifier with terms has no score, and otherwise 0.
+Proved of `check`'s exit code, with terms or without:
+- It's 2 if the log couldn't be read, a line of the log was refused, or no frame was checked.
+- When it isn't 2, it's 1 if any fault or breach was found. If none was, it's 3 if a message wasn't
+  delivered or some identifier's terms weren't checked, and otherwise 0.
 
-Proved of `generate`, for every payload, profile and tick, up to where its frames are printed:
+Proved of the frames that `generate` works out, for every payload, profile and tick:
 - Every piece has the next number, fits in the latest block and keeps the latest gap. Neither side
   outlasts the standard timeout.
 - The replies are the profile's answers in order, and each frame comes as early as those, the frame
   time and the tick allow.
 - Every frame falls on a tick, and no two share one.
-- A tick changes no frame, and not their order, and no frame comes earlier than it does without one.
+- A tick changes neither the frames nor their order, and makes none come earlier.
 - The frames carry the payload's bytes in order, and end exactly when all are carried. A payload of
   up to seven bytes is one single frame, and a longer one is one message of pieces.
 
-That generated frames keep their terms is checked on every call: `generate` runs them through the
-checker, and is proved to format none for printing unless that finds no breach. That it then prints
-the same frames, and pads as the terms say, is only tested.
+That generated frames keep their terms is checked on every call: `generate` first runs them through
+the checker. It is proved to produce no line of the log if that finds a breach. That every frame goes
+through this check, and that the same frames are then printed, is only tested.
 
 Proved of both:
 - Each of the 256 gap codes means what the standard's table says.
@@ -208,15 +216,15 @@ Only tested:
 - Parsing a log's lines, and which are skipped, so that no frame goes unread. Parsing the command
   line, and passing its values and the lines' numbers on. Which pairs are the standard ones. That a
   usable log doesn't exit with 2. Which values `--tick` accepts.
-- Parsing a terms file, and passing it and `--tolerance` on. That each identifier's scores and first
-  breaches are kept apart by bus.
-- All that's printed: the report's words and order, the identifier beside a side's name, the
-  summary, the scores, and the generated lines with their identifiers. That `generate` reaches its
-  last frame.
+- Parsing a terms file, that a bad one gives exit code 2, and passing it and `--tolerance` on. That
+  each identifier's counts are right on each bus.
+- All that's printed: the report's words and order, the identifier beside a side's name, the summary
+  and the counts for terms. That `generate` prints every frame that it works out, with its time, its
+  identifier and the right padding.
 - That one side's fault doesn't get the other blamed, as when a reply crosses a new message, or a
   receiver loses a piece that came too soon. Tests play a correct receiver, prompt or slow, against a
-  sender that does anything, and a correct sender against any receiver. The limits above have the
-  cases in which it still can.
+  sender that does anything, and a correct sender against any receiver. The limits under "Checking a
+  log" have the known cases in which it still can.
 
 Other tests spoil runs of generated messages in any number of places and expect the exact findings,
 compare interleaved pairs with each pair alone, and run a 5 MB message through the built program.
