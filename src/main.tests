@@ -932,3 +932,28 @@ test "each identifier has its own score and first breach on each bus" (steps: St
     expect breaches.filter_map(line => line.words().get(1)?.to_int()) == first_breaches.sorted()
   })
 }
+
+test "a named pair with no frames doesn't pass" with scenarios {
+  log = """
+    (0.000000) can0 7E0#023E005555555555
+    (0.100000) can0 760#1014010203040506
+    (0.101000) can0 768#300000
+    (0.102000) can0 760#220708090A0B0C0D
+    """
+
+  stdout = """
+    line 1 (0.000000) can0 7E0:7E8 delivered 2 bytes from line 1: 3E00
+    messages: 1 delivered, 0 not delivered
+    faults: 0 by senders, 0 by receivers
+    frames: 1 checked, 3 of other identifiers
+    pair 769:761 not checked: no frames
+    pair 740:748 not checked: no frames
+    terms broken by 7E0 on can0: padding 0 of 1
+
+    """
+
+  with_tool(() => {
+    expect run_under("7E0 padding=55\n", "check -p 769:761 -p 7E0:7E8 -p 740:748", log)
+      == CommandResult { exit_code: 3, stdout }
+  })
+}
