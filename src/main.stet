@@ -100,6 +100,12 @@ spec fn frames_showed_breach() -> Bool {
   any Audit.judge(_, _, _) returned breaches { not breaches.is_empty() }
 }
 
+spec fn frames_came_from(pair: Pair) -> Bool {
+  any Bench.observe(_, _, entry) returned some(_) {
+    entry.id == pair.sender or entry.id == pair.receiver
+  }
+}
+
 // Whether the tally knows of a fault, and of a loss, just if the frames so far or these showed one.
 spec fn adds_up(tally: Tally, has_breach: Bool, closing: [Observation]) -> Bool {
   tally.has_fault()
@@ -147,6 +153,11 @@ fn check_log(
     any report.print_scores(scored, _) returned _ {
       result.has_unchecked_terms == any id, _ in scored.terms { not scored.scores.has(id) }
     }
+  }
+
+  // A log only passes if every pair that was named had a frame.
+  claim if succeeds and result.verdict() is :clean {
+    every pair in options.pairs { frames_came_from(pair) }
   }
 
   pairing = Pairing(options.pairs) catch e {

@@ -957,3 +957,34 @@ test "a named pair with no frames doesn't pass" with scenarios {
       == CommandResult { exit_code: 3, stdout }
   })
 }
+
+table Unheard | pair: Str | line: Str {
+  absent      | "700:708" | ""
+  remote      | "710:718" | "can0 710#R"
+  extended    | "720:728" | "can0 00000720#013E"
+}
+
+table Heard  | pair: Str | line: Str                   | exit_code: u8 {
+  sender     | "730:738" | "can0 730#013E"             | 0
+  partner    | "740:748" | "can1 748#013E"             | 0
+  only_reply | "750:758" | "can0 758#300000"           | 3
+  cut_off    | "760:768" | "can0 760#1008010203040506" | 3
+  malformed  | "770:778" | "can0 770#FF"               | 1
+}
+
+test "just the named pairs that sent no checked frame are listed, once each and in order" (
+  before: List<Unheard>,
+  heard: Heard,
+  after: List<Unheard>,
+) with scenarios {
+  names = before.map(named => named.pair) + [heard.pair] + after.map(named => named.pair)
+  lines = (Unheard.all.map(named => named.line) + [heard.line]).filter(line => line != "")
+  log = lines.map(line => "(0.0) {line}\n").join("")
+  silent = Set.of(before + after).map(named => "pair {named.pair} not checked: no frames\n")
+  with_tool(() => {
+    result = run_command("check -p {names.join(" -p ")}", input: log)
+    expect result.stdout.ends_with("of other identifiers\n{silent.join("")}")
+    expect result.exit_code
+      == if heard.exit_code == 0 and not silent.is_empty() { 3 } else { heard.exit_code }
+  })
+}
