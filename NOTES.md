@@ -22,6 +22,7 @@ None.
 13. Frames generated under terms always keep them.
 14. Under `--tick`, every frame falls on a tick, and no two share one.
 15. `--tick` never changes a frame's bytes, or the order of the frames.
+16. A log never passes while a pair that was named had no frames.
 
 ## Other rules
 - The log is taken to be complete. A frame that the logger lost looks like one that was never sent.
@@ -56,6 +57,8 @@ None.
 - Unless a `padding` term binds its side, padding may have any value, or be absent.
 - A CAN FD frame of a checked pair, a time that runs backward within one direction of a pair, or a
   line that can't be read stops the check with exit code 2 and no summary.
+- A pair with no frames that's named twice, either way round, is listed once, as it was first named.
+  If no frame at all was checked, the exit code is 2, and no pair is listed.
 - Remote frames and error frames are skipped, and aren't counted.
 - A terms file with only comments and blank lines counts as empty. As in a log, a comment can't go on
   after a carriage return.

@@ -70,6 +70,10 @@ jitter. If a reply is due, a sender may begin a new message once it has waited `
 `--tolerance`, and the receiver then counts as late. A reply at exactly the timeout is in time, and
 `--tolerance` changes no other timeout.
 
+If neither identifier of a named pair sent a checked frame on any bus, the log doesn't pass. A line
+such as `pair 761:769 not checked: no frames` follows the summary, in the command line's order, and
+before the lines for terms.
+
 The minimum gap also holds from one block to the next. For stacks that send a block's first piece as
 soon as it's granted, `--gap-within-blocks` lets that piece keep no gap. `generate` always keeps it.
 
@@ -86,7 +90,7 @@ soon as it's granted, `--gap-within-blocks` lets that piece keep no gap. `genera
 | 0 | Every message was delivered, and nobody was at fault. |
 | 1 | Somebody broke the agreement, or a term. |
 | 2 | The command line or the input was unusable, or no frame belonged to a pair. |
-| 3 | Nobody was at fault, but a message was refused, or was cut off by the start or end of the log, or an identifier with terms sent no checked frame. |
+| 3 | Nobody was at fault, but a message was refused, or was cut off by the start or end of the log, or a named pair or an identifier with terms sent no checked frame. |
 
 Where a log leaves room for doubt, the checker has these limits:
 - The log is taken to be complete, so frames that the logger lost can get a correct side blamed, or
@@ -191,7 +195,7 @@ Proved of `check` with terms:
 Proved of `check`'s exit code, with terms or without:
 - It's 2 if the log couldn't be read, a line of the log was refused, or no frame was checked.
 - When it isn't 2, it's 1 if any fault or breach was found. If none was, it's 3 if a message wasn't
-  delivered or some identifier's terms weren't checked, and otherwise 0.
+  delivered, a named pair had no frames or some identifier's terms weren't checked, and otherwise 0.
 
 Proved of the frames that `generate` works out, for every payload, profile and tick:
 - Every piece has the next number, fits in the latest block and keeps the latest gap. Neither side
@@ -218,9 +222,9 @@ Only tested:
   usable log doesn't exit with 2. Which values `--tick` accepts.
 - Parsing a terms file, that a bad one gives exit code 2, and passing it and `--tolerance` on. That
   each identifier's counts are right on each bus.
-- All that's printed: the report's words and order, the identifier beside a side's name, the summary
-  and the counts for terms. That `generate` prints every frame that it works out, with its time, its
-  identifier and the right padding.
+- All that's printed: the report's words and order, the identifier beside a side's name, the summary,
+  which pairs are listed as having no frames, and the counts for terms. That `generate` prints every
+  frame that it works out, with its time, its identifier and the right padding.
 - That one side's fault doesn't get the other blamed, as when a reply crosses a new message, or a
   receiver loses a piece that came too soon. Tests play a correct receiver, prompt or slow, against a
   sender that does anything, and a correct sender against any receiver. The limits under "Checking a

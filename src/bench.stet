@@ -11,6 +11,8 @@ import ./terms { Rule }
 
 pub data Route { bus: BusName, pair: Pair }
 
+pub spec fn Route.joins(self, pair: Pair) -> Bool { @pair == pair or @pair == pair.reversed() }
+
 // What one frame showed, or the end of the log if `at` is none.
 pub data Observation {
   at: Stamp?,
@@ -39,6 +41,7 @@ pub type Bench {
 pub fn Bench.new(pairing: Pairing, limits: Limits) -> Bench {
   claim identical(result.pairing, pairing) and result.limits == limits and result.tracks.is_empty()
   claim result.start == Int.max_value() and result.end == 0
+  claim every pair: Pair { not result.has_heard(pair) }
 
   Bench { pairing, limits }
 }
@@ -50,6 +53,12 @@ spec fn Bench.watch(self, route: Route) -> Watch {
 // The time of the route's latest frame, or else of the log's start.
 spec fn Bench.quiet_since(self, route: Route, now: Int) -> Int {
   if @tracks.get(route) is some(track) { track.latest } else { min(@start, now) }
+}
+
+// Whether a frame of the pair has been checked, in either direction and on any bus.
+pub spec fn Bench.has_heard(self, pair: Pair) -> Bool {
+  opaque
+  any route, _ in @tracks { route.joins(pair) }
 }
 
 // A reply is about the messages that its partner sends. Any other frame is part of its own.
@@ -117,6 +126,14 @@ pub inline fn Bench.observe(edit self, line: Size, entry: Entry) -> Observation?
     }
   }
 
+  // A pair has been heard once a frame has gone to one of its routes.
+  claim if succeeds {
+    every pair: Pair {
+      @has_heard(pair)
+        == (before.has_heard(pair) or (result is some(seen) and seen.route.joins(pair)))
+    }
+  }
+
   // It gives up on a log for these two reasons, and no other.
   claim every route: Route {
     if belongs_to(before.pairing, entry, route) {
@@ -156,6 +173,26 @@ inline fn Track.observe(
   overdue = @channel.advance(at.time, decoded.begins_message(), limits)
   conduct = @channel.conduct(at.time, decoded)
   (overdue + @channel.observe(at, decoded, limits), conduct)
+}
+
+// Those of the pairs that have had no frame, in order. One that's named twice is listed once.
+pub fn Bench.silent_pairs(self, named: [Pair]) -> List<Pair> {
+  claim result.is_empty() == every pair in named { @has_heard(pair) }
+
+  heard = Set.of(@tracks.keys().map(route => route.pair))
+  prove every pair: Pair {
+    @has_heard(pair) == (heard.has(pair) or heard.has(pair.reversed()))
+  }
+
+  var silent = Set<Pair>()
+  for index, pair in named {
+    invariant silent.is_empty() == every earlier in named[..index] { @has_heard(earlier) }
+
+    if heard.has(pair) or heard.has(pair.reversed()) { continue }
+    if not silent.has(pair.reversed()) { silent.add(pair) }
+  }
+
+  silent.keys()
 }
 
 spec fn Bench.closes(self, seen: Observation) -> Bool {

@@ -101,9 +101,12 @@ spec fn frames_showed_breach() -> Bool {
 }
 
 spec fn frames_came_from(pair: Pair) -> Bool {
-  any Bench.observe(_, _, entry) returned some(_) {
-    entry.id == pair.sender or entry.id == pair.receiver
-  }
+  any Bench.observe(_, _, _) returned some(seen) { seen.route.joins(pair) }
+}
+
+// The prover only carries this through the log's lines if it has a name.
+spec fn knows_who_was_heard(bench: Bench) -> Bool {
+  every pair: Pair { bench.has_heard(pair) == frames_came_from(pair) }
 }
 
 // Whether the tally knows of a fault, and of a loss, just if the frames so far or these showed one.
@@ -155,6 +158,10 @@ fn check_log(
     }
   }
 
+  claim if succeeds {
+    result.has_silent_pair == any pair in options.pairs { not frames_came_from(pair) }
+  }
+
   // A log only passes if every pair that was named had a frame.
   claim if succeeds and result.verdict() is :clean {
     every pair in options.pairs { frames_came_from(pair) }
@@ -196,6 +203,8 @@ fn check_log(
   prove tally.has_fault() == frames_showed_fault()
   prove tally.has_loss() == frames_showed_loss()
   prove audit.has_breach() == frames_showed_breach()
+  prove knows_who_was_heard(bench)
+  silent_pairs = bench.silent_pairs(options.pairs)
   closing = bench.finish()
   for index, observation in closing {
     invariant adds_up(tally, false, closing[..index])
@@ -204,8 +213,10 @@ fn check_log(
     report.print(observation, write)
   }
 
+  tally.add_silent_pairs(silent_pairs)
   tally.add_audit(audit)
   write(tally.summary())
+  report.print_silent_pairs(silent_pairs, write)
   report.print_scores(audit, write)
   tally
 }
@@ -300,7 +311,7 @@ fn main() -> u8 {
   }
 
   claim every check_log(_, _, _, _) returned tally {
-    is_incomplete = tally.has_loss() or tally.has_unchecked_terms
+    is_incomplete = tally.has_loss() or tally.has_silent_pair or tally.has_unchecked_terms
     result == 2 or result == if tally.has_fault() { 1 } else if is_incomplete { 3 } else { 0 }
   }
 

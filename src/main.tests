@@ -988,3 +988,10 @@ test "just the named pairs that sent no checked frame are listed, once each and 
       == if heard.exit_code == 0 and not silent.is_empty() { 3 } else { heard.exit_code }
   })
 }
+
+test "a pair is the same either way round" with scenarios {
+  with_tool(() => {
+    result = run_command("check -p 7e9:7e1 -p 7E8:7E0 -p 7E1:7E9 -p 7E0:7E8", input: clean_log)
+    expect result.stdout.ends_with("of other identifiers\npair 7E9:7E1 not checked: no frames\n")
+  })
+}

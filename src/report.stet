@@ -32,6 +32,10 @@ pub inline fn print_breaches<E>(
   }
 }
 
+pub fn print_silent_pairs<E>(pairs: [Pair], write: fn([u8]) fails E) {
+  for pair in pairs { write("pair {pair} not checked: no frames\n") }
+}
+
 // Writes one line for each identifier that has terms, and each bus that it was checked on.
 pub fn print_scores<E>(audit: Audit, write: fn([u8]) fails E) {
   for id, _ in audit.terms {
@@ -114,7 +118,7 @@ fn describe_fault(fault: Fault) -> Text {
 pub table Verdict | exit_code: u8 {
   clean           | 0
   faulty          | 1
-  incomplete      | 3  // Nobody is at fault, but a message was lost or terms went unchecked.
+  incomplete      | 3  // Nobody is at fault, but a message was lost or something went unchecked.
 }
 
 pub type Tally {
@@ -124,6 +128,7 @@ pub type Tally {
   undelivered: Size = 0,
   sender_faults: Size = 0,
   receiver_faults: Size = 0,
+  pub readonly has_silent_pair: Bool = false,
   pub readonly has_unchecked_terms: Bool = false,
 }
 
@@ -170,6 +175,8 @@ pub inline fn Tally.add(edit self, observation: Observation) {
   }
 }
 
+pub fn Tally.add_silent_pairs(edit self, pairs: [Pair]) { @has_silent_pair = not pairs.is_empty() }
+
 pub fn Tally.add_audit(edit self, audit: Audit) {
   @sender_faults += audit.sender_faults
   @receiver_faults += audit.receiver_faults
@@ -178,7 +185,7 @@ pub fn Tally.add_audit(edit self, audit: Audit) {
 
 pub fn Tally.verdict(self) -> Verdict {
   if @sender_faults > 0 or @receiver_faults > 0 { return :faulty }
-  if @undelivered > 0 or @has_unchecked_terms { :incomplete } else { :clean }
+  if @undelivered > 0 or @has_silent_pair or @has_unchecked_terms { :incomplete } else { :clean }
 }
 
 pub fn Tally.summary(self) -> Text {
