@@ -995,3 +995,20 @@ test "a pair is the same either way round" with scenarios {
     expect result.stdout.ends_with("of other identifiers\npair 7E9:7E1 not checked: no frames\n")
   })
 }
+
+test "a second --terms is refused" with scenarios {
+  log = """
+    (0.000000) can0 760#1008010203040506
+    (0.001000) can0 768#300000CCCCCCCCCC
+    (0.002000) can0 760#210708CCCCCCCCCC
+    """
+
+  command = each("check -p 760:768", "generate -p 760:768 --profile 0:0ms 0102030405060708")
+  second = each("--terms b.txt", "--terms=b.txt", "--terms a.txt")
+  with_tool(() => {
+    write_file("a.txt", "768 padding=AA\n")
+    write_file("b.txt", "760 padding=CC\n")
+    expect run_command("{command} --terms a.txt {second}", input: log)
+      == refusal("--terms: can only be given once (see --help)")
+  })
+}
