@@ -1012,3 +1012,30 @@ test "a second --terms is refused" with scenarios {
       == refusal("--terms: can only be given once (see --help)")
   })
 }
+
+// The other options keep their last value, and may come between the files.
+table Argument | text: Str {
+  kept         | "--terms kept.txt"
+  broken       | "--terms broken.txt"
+  joined       | "--terms=broken.txt"
+  other        | "-p 760:768"
+}
+
+test "a run succeeds only if it read every terms file that was named" (arguments: List<Argument>)
+    with scenarios {
+  files = arguments.filter(argument => argument is not :other)
+  options = arguments.map(argument => argument.text).join(" ")
+  with_tool(() => {
+    write_file("kept.txt", "760 padding=CC")
+    write_file("broken.txt", "760 delay=0")
+    generate = "generate -p 760:768 --profile 0:0ms 0102030405060708"
+    log = run_command(generate).stdout
+    for command in [generate, "check -p 760:768"] {
+      result = run_command("{command} {options}", input: log)
+      expect (result.exit_code == 0) == (files is [] | [:kept])
+      if files.size > 1 {
+        expect result.exit_code == 2 and result.stdout == "" and result.stderr.contains("--terms")
+      }
+    }
+  })
+}
