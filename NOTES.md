@@ -22,7 +22,8 @@ None.
 13. Frames generated under terms always keep them.
 14. Under `--tick`, every frame falls on a tick, and no two share one.
 15. `--tick` never changes a frame's bytes, or the order of the frames.
-16. A log never passes while a pair that was named had no frames.
+16. A log never passes while a pair that was named had no frames, or a terms file that was
+    named went unread.
 
 ## Other rules
 - The log is taken to be complete. A frame that the logger lost looks like one that was never sent.

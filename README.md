@@ -112,7 +112,7 @@ Where a log leaves room for doubt, the checker has these limits:
 
 A car maker's specification is stricter than ISO-TP, so both commands take `--terms FILE`. Each line
 has an identifier and one or more terms, which bind it on every bus. Blank lines and lines that begin
-with `#` are skipped.
+with `#` are skipped. A second `--terms` gives exit code 2 before any output.
 
     768 delay=25ms waits=2 block=4..16 gap=500us..10ms padding=AA
     760 padding=55
@@ -220,8 +220,8 @@ Only tested:
 - Parsing a log's lines, and which are skipped, so that no frame goes unread. Parsing the command
   line, and passing its values and the lines' numbers on. Which pairs are the standard ones. That a
   usable log doesn't exit with 2. Which values `--tick` accepts.
-- Parsing a terms file, that a bad one gives exit code 2, and passing it and `--tolerance` on. That
-  each identifier's counts are right on each bus.
+- Parsing a terms file, that a bad one or a second one gives exit code 2, and passing it and
+  `--tolerance` on. That each identifier's counts are right on each bus.
 - All that's printed: the report's words and order, the identifier beside a side's name, the summary,
   which pairs are listed as having no frames, and the counts for terms. That `generate` prints every
   frame that it works out, with its time, its identifier and the right padding.

@@ -28,8 +28,11 @@ data CheckOptions {
   // let a gap or a retry be this early, or a delay this late, as in 100us
   tolerance: Tolerance = 0s,
   gap_within_blocks: Bool,  // let the first piece of each block come with no gap
-  terms: cli.File?,         // hold each identifier to its terms in this file
+  terms: TermsFile,         // hold each identifier to its terms in this file
 }
+
+// It's a List because std/cli would keep only the last of a repeated option.
+type TermsFile = List<cli.File> where it.size <= 1, "can only be given once"
 
 type Timeout = Duration where it > 0s, "must be more than 0"
 type Tolerance = Duration where it >= 0s, "can't be negative"
@@ -44,7 +47,7 @@ data GenerateOptions {
   start: Start = 0s,  // the time of the first frame
   frame_time: FrameDuration = 500us,  // how long a frame takes on the bus
   tick: TickDuration = 1us,  // put each frame off to a multiple of this, a replay rig's tick
-  terms: cli.File?,  // pad as this file's terms say, and print nothing if one would be broken
+  terms: TermsFile,  // pad as this file's terms say, and print nothing if one would be broken
 }
 
 type Start = Duration where it >= 0s, "can't be negative"
@@ -74,9 +77,9 @@ const trouble = 2
 // Why the run couldn't do its job.
 type Trouble { message: LogLine }
 
-fn read_terms(file: cli.File?) -> Terms {
+fn read_terms(file: TermsFile) -> Terms {
   var listed = Terms(), line_number = 0
-  source = file else return listed
+  source = file.first() else return listed
   io.reader(source.path()).each_line(line => {
     line_number += 1
     terms.add_line(edit listed, line)
@@ -285,13 +288,28 @@ fn Request.rehearse(self) {
 
 fn generate_log(hex: [Text], options: GenerateOptions, write: fn([u8]) fails io.Error) {
   // Under terms, no frame is printed until all of them have been judged.
-  claim before candump.format(_, _, _, _) { options.terms is none or Request.rehearse returned _ }
+  claim before candump.format(_, _, _, _) {
+    options.terms.is_empty() or Request.rehearse returned _
+  }
 
   padding = parse_padding(options.padding)
   listed = read_terms(options.terms)
   request = Request { payload: read_payload(hex, options.file), terms: listed, padding, options }
-  if options.terms is not none { request.rehearse() }
+  if not options.terms.is_empty() { request.rehearse() }
   request.each_frame((time, id, data) => write(candump.format(time, options.bus, id, data)))
+}
+
+// std/cli's help says of every List that it can be repeated, which isn't true of a TermsFile.
+fn report_usage(e: cli.Error) -> u8 {
+  if e.reason is not :help { return cli.report(e) }
+  for line in e.help {
+    text = "{line}"
+    Console.print(
+      if text.contains("--terms") { text.trim_suffix(" (can be repeated)") } else { text }
+    )
+  }
+
+  0
 }
 
 fn main() -> u8 {
@@ -315,7 +333,7 @@ fn main() -> u8 {
     result == 2 or result == if tally.has_fault() { 1 } else if is_incomplete { 3 } else { 0 }
   }
 
-  command = cli.read<Command>("brakebench") catch e { return cli.report(e) }
+  command = cli.read<Command>("brakebench", prints_help: false) catch e { return report_usage(e) }
   var exit_code: u8 = 0
   io.with_stdout(write => match command {
     :check(log, options) => {

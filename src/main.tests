@@ -1039,3 +1039,14 @@ test "a run succeeds only if it read every terms file that was named" (arguments
     }
   })
 }
+
+test "the help only offers to repeat check's --pair" with scenarios {
+  with_tool(() => {
+    for (command, expected) in [("check", ["-p,"]), ("generate", [])] {
+      help = run_command("{command} --help")
+      expect help.exit_code == 0 and help.stdout.contains("--terms FILE")
+      repeatable = help.stdout.lines().filter(line => line.contains("repeated"))
+      expect repeatable.filter_map(line => line.words().first()) == expected
+    }
+  })
+}
