@@ -1050,3 +1050,21 @@ test "the help only offers to repeat check's --pair" with scenarios {
     }
   })
 }
+
+const slow_reply = """
+  (0.000000) can0 7E0#1014010203040506
+  (0.900000) can0 7E8#300000
+  (0.901000) can0 7E0#210708090A0B0C0D
+  (0.902000) can0 7E0#220E0F1011121314
+  """
+
+test "a time that has lost a letter isn't taken for minutes" with scenarios {
+  with_tool(() => {
+    expect run_under("7E0 delay=90s\n7E8 delay=25m\n", "check --timeout 90s", slow_reply)
+      == refusal("line 2 of the terms file: a time must be in us, ms or s, as in 25ms or 90s")
+    for (option, time) in [("--timeout", "150m"), ("--tolerance", "1m"), ("--timeout", "1m30s")] {
+      expect run_command("check {option} {time}", input: slow_reply)
+        == refusal("{option}: must be a time in us, ms or s, as in 150ms or 90s (see --help)")
+    }
+  })
+}
