@@ -1068,3 +1068,58 @@ test "a time that has lost a letter isn't taken for minutes" with scenarios {
     }
   })
 }
+
+// From the longest to the shortest, as a time has to list them.
+table TimeUnit | spellings: Str              | is_long: Bool {
+  years        | "y"                         | true
+  weeks        | "w"                         | true
+  days         | "d day days"                | true
+  hours        | "h hour hours"              | true
+  minutes      | "m min minute minutes"      | true
+  seconds      | "s sec secs second seconds" | false
+  millis       | "ms msec"                   | false
+  micros       | "us usec µs"                | false
+}
+
+test "a limit is refused just if it has a unit longer than seconds" (
+  parts: List<(TimeUnit, u8, u8)>,
+) with scenarios {
+  var time = ""
+  for unit in TimeUnit.all {
+    (_, count, choice) = parts.first_where(part => part.0 == unit) else continue
+    spellings = unit.spellings.words().list()
+    time.add("{count}{spellings[choice % spellings.size]}")
+  }
+
+  time.add("1000ns")  // So that it's never empty, or 0.
+  is_long = parts.any(part => part.0.is_long)
+  generate = "generate -p 760:768 --profile 0:0ms 3E"
+  with_tool(() => {
+    for (result, place) in [
+      (run_command("check --timeout {time}", input: clean_log), "--timeout"),
+      (run_command("check --tolerance {time}", input: clean_log), "--tolerance"),
+      (run_under("\n7E0 delay={time}", "check", clean_log), "line 2"),
+      (run_under("\n7E0 gap=0..{time}", "check", clean_log), "line 2"),
+      (run_under("\n768 gap={time}", generate), "line 2"),
+    ] {
+      expect (result.exit_code == 2) == is_long
+      if is_long { expect result.stdout == "" and result.stderr.contains(place) }
+    }
+
+    expect run_command("{generate} --start {time}").exit_code == 0
+  })
+}
+
+test "an option's refusal suggests only times that it accepts" with scenarios {
+  option = each("--timeout", "--tolerance")
+  with_tool(() => {
+    for time in ["150", "soon", "-1ms", "1.5us", "0m1s", "'1 min'", "PT1M", "P1DT1S"] {
+      result = run_command("check {option}={time}", input: clean_log)
+      suggested = result.stderr.replace(",", "").words().filter(word => word[0].is_digit())
+      expect result.exit_code == 2 and not suggested.is_empty()
+      for form in suggested + ["'1 second'", "PT1.5S", ".5s", "+1s"] {
+        expect run_command("check {option}={form}", input: clean_log).exit_code == 0
+      }
+    }
+  })
+}
