@@ -68,7 +68,8 @@ checked: 7E0 to 7E7 with 7E8 to 7EF, and 18DAxxyy with 18DAyyxx. `--timeout` (1s
 side may keep the other waiting, and `--tolerance` (0s) lets a gap fall short by the logger's
 jitter. If a reply is due, a sender may begin a new message once it has waited `--timeout` less
 `--tolerance`, and the receiver then counts as late. A reply at exactly the timeout is in time, and
-`--tolerance` changes no other timeout.
+`--tolerance` changes no other timeout. Both options refuse a unit longer than seconds, since `150m`
+is likely a slip for `150ms`. So write `90s`, and not `1m30s`.
 
 If neither identifier of a named pair sent a checked frame on any bus, the log doesn't pass. A line
 such as `pair 761:769 not checked: no frames` follows the summary, in the command line's order, and
@@ -129,8 +130,8 @@ Ranges include their ends, and a single value is a range too. Malformed frames a
 grant that breaks a term still binds the sender. Neither `delay` nor `waits` is judged in a message
 that has timed out or counts as restarted, or once its sender has sent a piece without permission or
 a malformed frame. Nor is `delay` judged for the first reply to a block in which a piece came too
-soon. An empty file, a line that can't be read, an unknown or repeated term, a repeated identifier or
-a backward range gives exit code 2 before any output.
+soon. An empty file, a line that can't be read, an unknown or repeated term, a repeated identifier, a
+backward range or a time with a unit longer than seconds gives exit code 2 before any output.
 
 For `check`, terms don't change which pairs are checked. A breach is a fault by the side that sent
 the frame, and follows that frame's other lines. Only an identifier's first breach of each term on
@@ -219,7 +220,7 @@ Proved of both:
 Only tested:
 - Parsing a log's lines, and which are skipped, so that no frame goes unread. Parsing the command
   line, and passing its values and the lines' numbers on. Which pairs are the standard ones. That a
-  usable log doesn't exit with 2. Which values `--tick` accepts.
+  usable log doesn't exit with 2. Which times the options and the terms accept.
 - Parsing a terms file, that a bad one or a second one gives exit code 2, and passing it and
   `--tolerance` on. That each identifier's counts are right on each bus.
 - All that's printed: the report's words and order, the identifier beside a side's name, the summary,

@@ -13,6 +13,7 @@ import ./frame { Data, Micros, max_length, standard_timeout }
 import ./generator { FrameTime, Generator, Payload, Tick }
 import ./profile { Profile }
 import ./report { Tally, has_fault, has_loss }
+import ./short_time { ShortTime }
 import ./terms { Terms }
 
 // Checks and generates ISO-TP transfers over eight-byte CAN frames.
@@ -24,9 +25,10 @@ type Command =
 
 data CheckOptions {
   pairs: List<Pair>,  // two identifiers that talk, as in 760:768, in place of the standard pairs
-  timeout: Timeout = standard_timeout * 1us,  // how long either side may keep the other waiting
+  // how long either side may keep the other waiting
+  timeout: Timeout = ShortTime { duration: standard_timeout * 1us },
   // let a gap or a retry be this early, or a delay this late, as in 100us
-  tolerance: Tolerance = 0s,
+  tolerance: Tolerance = ShortTime { duration: 0s },
   gap_within_blocks: Bool,  // let the first piece of each block come with no gap
   terms: TermsFile,         // hold each identifier to its terms in this file
 }
@@ -34,8 +36,8 @@ data CheckOptions {
 // It's a List because std/cli would keep only the last of a repeated option.
 type TermsFile = List<cli.File> where it.size <= 1, "can only be given once"
 
-type Timeout = Duration where it > 0s, "must be more than 0"
-type Tolerance = Duration where it >= 0s, "can't be negative"
+type Timeout = ShortTime where it.duration > 0s, "must be more than 0"
+type Tolerance = ShortTime where it.duration >= 0s, "can't be negative"
 
 data GenerateOptions {
   pair: Pair,  // the sender's identifier and the receiver's, as in 760:768
@@ -60,7 +62,13 @@ type TickDuration = Duration
     "must be from 1us to 100ms, and go into 1s a whole number of times"
 
 Command is cli.Cli
-CheckOptions is cli.Cli { pairs as "-p --pair ID:ID", terms as "--terms FILE" }
+
+CheckOptions is cli.Cli {
+  pairs as "-p --pair ID:ID",
+  timeout as "--timeout TIME",
+  tolerance as "--tolerance TIME",
+  terms as "--terms FILE"
+}
 
 GenerateOptions is cli.Cli {
   pair as "-p --pair ID:ID",
@@ -175,8 +183,8 @@ fn check_log(
   }
 
   limits = Limits {
-    timeout: options.timeout.micros(),
-    tolerance: options.tolerance.micros(),
+    timeout: options.timeout.duration.micros(),
+    tolerance: options.tolerance.duration.micros(),
     gap_within_blocks: options.gap_within_blocks,
   }
 

@@ -1064,7 +1064,7 @@ test "a time that has lost a letter isn't taken for minutes" with scenarios {
       == refusal("line 2 of the terms file: a time must be in us, ms or s, as in 25ms or 90s")
     for (option, time) in [("--timeout", "150m"), ("--tolerance", "1m"), ("--timeout", "1m30s")] {
       expect run_command("check {option} {time}", input: slow_reply)
-        == refusal("{option}: must be a time in us, ms or s, as in 150ms or 90s (see --help)")
+        == refusal("{option} must be a time in us, ms or s, as in 150ms or 90s (see --help)")
     }
   })
 }

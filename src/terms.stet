@@ -4,6 +4,7 @@ import codec
 import time
 import ./address { CanId }
 import ./frame { Micros }
+import ./short_time { has_only_short_units }
 
 // It includes both ends.
 pub data Range { low: Int, high: Int } where low <= high
@@ -33,6 +34,7 @@ pub table Problem | message: LogLine {
   unknown_term    | "the terms are delay, waits, block, gap and padding"
   repeated_term   | "a term is given twice"
   bad_time        | "delay and gap take times, as in delay=25ms or gap=500us..10ms"
+  long_unit       | "a time must be in us, ms or s, as in 25ms or 90s"
   bad_number      | "waits and block take whole numbers, as in waits=2 or block=4..16"
   bad_byte        | "padding takes two hex digits, as in padding=AA"
   backward_range  | "a range must begin with its lower end"
@@ -87,6 +89,7 @@ fn parse_range(text: Str, parse_end: fn(Str) -> Int fails Problem) -> Range {
 fn parse_time(text: Str) -> Micros {
   if text.bytes is not ['0'..='9', ..] { fail Problem.bad_time }
   duration = time.parse_duration(text) else fail Problem.bad_time
+  if not has_only_short_units(text) { fail Problem.long_unit }
   duration.micros()
 }
 
