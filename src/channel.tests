@@ -312,3 +312,33 @@ test "what's left of a bad message is excused only until the channel falls quiet
   expect findings_of("{first} {go} {two} {three} +1126001 {three}")
     == skipped + [Finding.fault(:stray_piece)]
 }
+
+// What the script's last frame adds to the findings of those before it.
+fn last_findings(before: Str, last: Str) -> List<Finding> {
+  findings_of("{before} {last}").split_off(findings_of(before).size)
+}
+
+const stray: List<Finding> = [:fault(:stray_piece)]
+
+test "a late reply of any kind doesn't cut short the excuse for a piece" {
+  opening =
+    each(one, "{first} {go} {two}", "{first} 013E", "{first} {one} {overflow}", "013E {one}")
+  reply = each(go, wait, overflow, "30", "330000")
+  expect last_findings("{opening} +1126000 {reply}", "+1126000 {two}") == []
+  expect last_findings("{opening} +1126000 {reply}", "+1126001 {two}") == stray
+}
+
+test "only a grant renews it, if the latest message was abandoned or none has begun" {
+  opening = each("", one, "013E {first}", "{first} {go} {two}", "{first} {go_one} {one} {overflow}")
+  expect last_findings("{opening} +5000000 {wait} +5000000 {each(go, "300080")}", two) == []
+  expect last_findings("{opening} +5000000 {wait} +5000000 {each(wait, overflow, "30")}", two)
+    == stray
+}
+
+test "a grant excuses nothing after a message that was delivered or refused" {
+  ended =
+    each("013E", "{first} {go} {one} {two} {three}", "{first} {overflow}", "{first} 013E 013E")
+  expect last_findings("{ended} {each("", "+5000000")} {go}", one) == stray
+  expect last_findings("{each("{first} 013E", "{first} {one} {overflow}")} +5000000 {go}", two)
+    == stray
+}
