@@ -305,6 +305,38 @@ proof fn a_frame_is_judged_by_the_agreement(
   }
 }
 
+spec fn is_piece(data: Data) -> Bool { data is [0x20..=0x2F, ..] }
+
+spec fn Log.ends_by_abandoning(self) -> Bool {
+  @frames.last() is some((at, data))
+    and not is_new_message(data)
+    and any progress: Progress { @earlier().shows_next(at, data, :abandoned(progress)) }
+}
+
+// Whether the latest message was abandoned, or none has begun.
+spec fn Log.is_left_unfinished(self) -> Bool {
+  decreases @frames.size
+
+  (_, data) = @frames.last() else return true
+  @ends_by_abandoning() or (@earlier().is_left_unfinished() and not is_new_message(data))
+}
+
+// Whether the sender of such a message may think that it's still under way. That begins with the
+// log, the abandoning or any grant, and lasts until a quiet of the timeout and the longest gap.
+spec fn Log.may_go_on(self, now: Int) -> Bool {
+  decreases @frames.size
+
+  if not @is_left_unfinished() or now > @quiet_since() + @limits.timeout + 127_000 { return false }
+  (at, data) = @frames.last() else return true
+  @ends_by_abandoning() or data is [0x30, _, _, ..] or @earlier().may_go_on(at.time)
+}
+
+// Such a sender is never blamed for its piece, however late the receiver's replies have been.
+pub proof fn a_late_grant_may_be_obeyed(log: Log, at: Stamp, data: Data) {
+  require log.may_go_on(at.time) and is_piece(data)
+  claim not log.watch().blames(:sender, log.quiet_since(), at, data, log.limits)
+}
+
 spec fn Log.switched(self, gap_within_blocks: Bool) -> Log {
   Log { ..self, limits: Limits { ..@limits, gap_within_blocks } }
 }

@@ -166,9 +166,10 @@ test "nor is a slow one, whose replies cross the sender's frames" (
 }
 
 // It sends as soon as it may, and reads a reply only while it's waiting for one. If none comes, its
-// next message can be right at the deadline.
+// next message can be right at the deadline. A patient one never gives up, and obeys a late reply.
 type Sender {
   gap_within_blocks: Bool,
+  is_patient: Bool,
   pieces_left: Int = 0,
   pieces_sent: Int = 0,
   room: Int = 0,
@@ -178,7 +179,7 @@ type Sender {
 }
 
 fn Sender.hear(edit self, reply: Data, now: Int) {
-  if @room > 0 or now > @deadline { return }
+  if @room > 0 or (now > @deadline and not @is_patient) { return }
   [status, block_size, gap_code] = reply else return
   @deadline = now + timeout
   if status > 0x31 { @pieces_left = 0 }
@@ -194,11 +195,15 @@ fn Sender.step(edit self, message: Message?, edit wire: Wire) {
     @pieces_sent += 1
     wire.put_piece(@pieces_sent)
     (@room, @pieces_left, @last_piece) = (@room - 1, @pieces_left - 1, wire.now)
-  } else if @pieces_left > 0 and wire.now + 1000 < @deadline {
+  } else if @pieces_left > 0 and (@is_patient or wire.now + 1000 < @deadline) {
     return
   } else {
     if message is some(next) { wire.put_first(next.length) } else { wire.put(:sender, [1, 0x3E]) }
-    self = Sender { gap_within_blocks: @gap_within_blocks, pieces_left: message?.pieces else 0 }
+    self = Sender {
+      gap_within_blocks: @gap_within_blocks,
+      is_patient: @is_patient,
+      pieces_left: message?.pieces else 0,
+    }
   }
 
   @deadline = wire.now + timeout
@@ -227,8 +232,9 @@ type ReceiverMoves = List<(ReceiverMove, Message?)>
 test "a sender that keeps the agreement is never blamed" (
   moves: ReceiverMoves,
   gap_within_blocks: Bool,
+  is_patient: Bool,
 ) {
-  var wire = Wire {}, sender = Sender { gap_within_blocks }
+  var wire = Wire {}, sender = Sender { gap_within_blocks, is_patient }
   for (move, message) in moves {
     sender.step(message, edit wire)
     reply: Data = match move {
