@@ -24,6 +24,8 @@ None.
 15. `--tick` never changes a frame's bytes, or the order of the frames.
 16. A log never passes while a pair that was named had no frames, or a terms file that was
     named went unread.
+17. A sender is never blamed for promptly obeying a late grant for its abandoned message, until it
+    begins another.
 
 ## Other rules
 - The log is taken to be complete. A frame that the logger lost looks like one that was never sent.
@@ -41,11 +43,17 @@ None.
   identifier show that the time ran out.
 - A piece or a reply with no message is nobody's fault if it may be the rest of one that began before
   the log, or that was abandoned. That ends when a new message begins, or when that direction has
-  been quiet for the timeout. For a piece, the longest gap (127 ms) is added to that time.
+  been quiet for the timeout. For a piece, the longest gap (127 ms) is added to that time, and
+  a late reply never cuts it short.
+- A grant, however late, renews that excuse for a piece if the direction's latest message was
+  abandoned, or none has begun in the log. A wait, a refusal or a malformed reply doesn't. After a
+  message that was delivered or refused, no reply begins an excuse for a piece, even one that was owed.
+- The rest of a message is still excused after the single frame that interrupted it, until the
+  direction falls quiet. So is a piece after a malformed frame, which may have begun a message.
 - A retry after `--timeout` less `--tolerance` is reported as a timeout, with the same excuses. As
   after any timeout, no earlier reply is owed any more.
 - The frame at which a timeout is reported is never also a stray one. A run of stray pieces is one
-  fault.
+  fault, and ends as the excuse for a piece does.
 - Once a sender has sent a piece without permission, sent a malformed frame or restarted a message,
   the receiver isn't blamed for when it replies to that message. It still has to answer a first frame
   that no piece has followed. A grant in the middle of a block then does bind the sender.

@@ -174,6 +174,9 @@ Proved of `check`, for any frames, leaving aside the faults that terms add:
   was reported there. After a fault or a missed start, the excuses in NOTES.md can let a fault go.
 - If a reply is due, a sender that has waited `--timeout` less `--tolerance` is never blamed for
   starting again. The findings are the same as after any longer wait.
+- If a direction's latest message was abandoned, or none has begun, its sender is never blamed for a
+  piece that comes within the timeout plus 127 ms of a grant, however late that was. Later frames
+  keep this excuse alive until a new message or a quiet of that length, and no late reply ends it.
 - `--gap-within-blocks` changes no payload. At any frame, all that it can hide is that a block's
   first piece came too soon, and all that it can add is a missing reply that this would have excused.
 - A direction's frames show no fault and no missed start if, and only if, they all keep the agreement.

@@ -81,13 +81,18 @@ pub type Stage =
   | unseen
   | idle
   | receiving(Unfinished)
-  // A message has gone wrong. What's left of it may still arrive, and isn't a new fault.
+  // A message has gone wrong. Replies to it may still arrive, and aren't a new fault.
   | draining
 
 pub type Channel {
   pub readonly stage: Stage = :unseen,
   // Since when a reply that the sender didn't wait for has been owed. A wait only puts it off.
   pub readonly unanswered: Micros? = none,
+  // A piece with no message may be the rest of one that isn't being followed, or of a run of stray
+  // pieces, and isn't a new fault.
+  excuses_piece: Bool = true,
+  // The latest message was abandoned, or none has begun, so its sender may still await a grant.
+  may_resume: Bool = true,
 }
 
 pub spec fn Channel.watch(self) -> Watch {
@@ -105,7 +110,7 @@ pub spec fn Channel.watch(self) -> Watch {
     })
   }
 
-  Watch { scene, unanswered: @unanswered }
+  Watch { scene, unanswered: @unanswered, excuses_piece: @excuses_piece, may_resume: @may_resume }
 }
 
 pub fn Channel.new() -> Channel {
@@ -171,15 +176,17 @@ spec fn takes_piece(
   }
 }
 
-// Ends the excuse for the rest of a message that isn't being followed, if the next frame comes too
+// Ends the excuses for the rest of a message that isn't being followed, if the next frame comes too
 // late to be part of it. That message's grant may not have been seen, so a sender has the longest
-// gap on top of the timeout. Call this before each frame, and before its `advance`.
+// gap on top of the timeout, and a late reply takes none of that away. Call this before each frame,
+// and before its `advance`.
 pub fn Channel.settle(edit self, quiet: Micros, is_reply: Bool, limits: Limits) {
   claim adds_nothing(old self, self, [])
   claim @watch() == (old self).watch().after_quiet(quiet, is_reply, limits.timeout)
 
   gap = if is_reply { 0 } else { longest_gap }
   if @stage is :unseen | :draining and quiet - gap > limits.timeout { @stage = :idle }
+  if quiet - longest_gap > limits.timeout { @excuses_piece = false }
 }
 
 // Abandons the message under way if its time has run out. Call this before each frame, saying
@@ -202,7 +209,7 @@ pub inline fn Channel.advance(
   @unanswered = none  // It's too late for any reply that was owed.
   progress = transfer.progress()
   if transfer.stall_fault() is some(fault) { return @abandon(progress, fault) }
-  @stage = :draining
+  @stop_following()
   [:abandoned(progress)]
 }
 
@@ -272,6 +279,7 @@ pub fn Channel.observe(edit self, at: Stamp, frame: Frame, limits: Limits) -> Li
   expects_old_reply = @expects_old_reply(at.time, limits)
   if frame is :reply(reply) {
     @unanswered = if reply is :wait and expects_old_reply { at.time } else { none }
+    if reply is :proceed(_) and @may_resume { @excuses_piece = true }
   } else if @stage is :receiving(transfer) and transfer.may_owe_reply() {
     @unanswered = at.time
   }
@@ -279,12 +287,14 @@ pub fn Channel.observe(edit self, at: Stamp, frame: Frame, limits: Limits) -> Li
   match frame {
     :single(payload) => {
       findings = @interrupt()
+      @may_resume = false
       findings + [Finding.delivered(at.line, payload)]
     }
     :first(length, bytes) => {
       // A reply to the interrupted message may already be on its way.
       is_out_of_step = @stage is :receiving(_) or expects_old_reply
       findings = @interrupt()
+      (@excuses_piece, @may_resume) = (false, false)
       @stage = :receiving(Transfer {
         first_line: at.line,
         last_step: at,
@@ -297,8 +307,11 @@ pub fn Channel.observe(edit self, at: Stamp, frame: Frame, limits: Limits) -> Li
     }
     :piece(number, bytes) => match replace(edit @stage, :draining) {
       :unseen => [:missed_start]
-      :idle => [:fault(:stray_piece)]
-      :draining => []
+      :idle | :draining if @excuses_piece => []
+      :idle | :draining => {
+        @excuses_piece = true
+        [:fault(:stray_piece)]
+      }
       :receiving(transfer) => @add_piece(transfer, at, number, bytes, limits)
     }
     :reply(reply) => match replace(edit @stage, :draining) {
@@ -331,6 +344,7 @@ pub fn Channel.observe_defect(edit self, defect: Defect) -> List<Finding> {
     if not defect.is_reply { transfer.is_out_of_step = true }
   } else if not defect.is_reply {
     @stage = :draining
+    @excuses_piece = true
   }
 
   [:fault(fault)]
@@ -346,12 +360,19 @@ pub fn Channel.finish(self) -> List<Finding> {
 fn Channel.interrupt(edit self) -> List<Finding> {
   if @stage is :receiving(transfer) { return @abandon(transfer.progress(), :interrupted) }
   @stage = :idle
+  @excuses_piece = false
   []
 }
 
 fn Channel.abandon(edit self, progress: Progress, fault: Fault) -> List<Finding> {
-  @stage = :draining
+  @stop_following()
   [:fault(fault), :abandoned(progress)]
+}
+
+// Neither side need know that the message has been abandoned, so both may go on with it.
+fn Channel.stop_following(edit self) {
+  @stage = :draining
+  (@excuses_piece, @may_resume) = (true, true)
 }
 
 // A piece that comes too early is a fault, but its bytes still belong to the message.
@@ -388,6 +409,7 @@ fn Channel.add_piece(
 
   if transfer.assembly.is_complete() {
     @stage = if transfer.is_out_of_step { :draining } else { :idle }
+    @excuses_piece = transfer.is_out_of_step
     findings.push(:delivered(transfer.first_line, transfer.assembly.into_payload()))
   } else {
     @stage = :receiving(transfer)
@@ -434,5 +456,6 @@ fn Channel.refuse(edit self, transfer: Transfer) -> List<Finding> {
   }
 
   @stage = if transfer.is_out_of_step { :draining } else { :idle }
+  @excuses_piece = transfer.is_out_of_step
   [:refused(transfer.progress())]
 }

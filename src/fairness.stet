@@ -27,7 +27,7 @@ spec fn Watch.blames(self, side: Side, from: Int, at: Stamp, data: Data, limits:
 
 // Nothing that has gone before lets either side off.
 spec fn Watch.excuses_nobody(self) -> Bool {
-  @unanswered is none and match @scene {
+  @unanswered is none and not @excuses_piece and not @may_resume and match @scene {
     :idle => true
     :open(message) => not (message.is_out_of_step or message.has_run_ahead or message.was_hurried)
     :unseen | :draining => false
@@ -246,7 +246,7 @@ pub proof fn a_late_start_blames_nobody(log: Log, whole: Log) {
 // one.
 spec fn Watch.trails(self, full: Watch) -> Bool {
   @unanswered is none and match @scene {
-    :unseen | :draining => true
+    :unseen | :draining => @excuses_piece
     :idle => full.scene is not :open(_)
     :open(_) => @scene == full.scene
   }
@@ -335,6 +335,16 @@ spec fn Log.may_go_on(self, now: Int) -> Bool {
 pub proof fn a_late_grant_may_be_obeyed(log: Log, at: Stamp, data: Data) {
   require log.may_go_on(at.time) and is_piece(data)
   claim not log.watch().blames(:sender, log.quiet_since(), at, data, log.limits)
+
+  the_excuse_for_a_piece_lasts(log, at.time)
+}
+
+proof fn the_excuse_for_a_piece_lasts(log: Log, now: Int) {
+  decreases log.frames.size
+  claim if log.is_left_unfinished() { log.watch().scene is not :open(_) and log.watch().may_resume }
+  claim if log.may_go_on(now) { log.watch().excuses_piece }
+
+  if log.frames.last() is some((at, _)) { the_excuse_for_a_piece_lasts(log.earlier(), at.time) }
 }
 
 spec fn Log.switched(self, gap_within_blocks: Bool) -> Log {

@@ -15,7 +15,13 @@ import ./frame { Data, Defect, Frame, TimedFrame, decode, listed_gap, required_g
 import ./terms { Rule }
 
 // What someone who watches one direction of a pair has to remember.
-pub spec data Watch { scene: Scene = :unseen, unanswered: Int? = none }
+pub spec data Watch {
+  scene: Scene = :unseen,
+  unanswered: Int? = none,
+  excuses_piece: Bool = true,
+  may_resume: Bool = true,
+}
+
 pub spec type Scene = unseen | idle | draining | open(Message)
 
 pub spec data Message {
@@ -40,6 +46,14 @@ spec fn Message.fits(self, number: Int, bytes: [u8]) -> Bool {
 spec fn Message.heeds_replies(self) -> Bool { not has_room(@frames) or @is_out_of_step }
 
 spec fn Message.may_be_refused(self) -> Bool { piece_count(@frames) == 0 or @is_out_of_step }
+
+spec fn Message.is_abandoned_by(self, frame: Frame) -> Bool {
+  match frame {
+    :single(_) | :first(_, _) => true
+    :piece(number, bytes) => not @fits(number, bytes)
+    :reply(reply) => reply is :overflow and @heeds_replies() and not @may_be_refused()
+  }
+}
 
 spec fn Message.may_owe_reply(self) -> Bool {
   not has_room(@frames)
@@ -111,12 +125,12 @@ pub spec fn Watch.frame_shows(
 
   match @scene {
     :unseen => found is :missed_start and frame is :piece(_, _) | :reply(_)
-    :idle => match found {
-      :fault(:stray_piece) => frame is :piece(_, _)
-      :fault(:stray_reply) => frame is :reply(_) and not @expects_old_reply(at.time, limits.timeout)
+    :idle | :draining => match found {
+      :fault(:stray_piece) => frame is :piece(_, _) and not @excuses_piece
+      :fault(:stray_reply) =>
+        frame is :reply(_) and @scene is :idle and not @expects_old_reply(at.time, limits.timeout)
       else => false
     }
-    :draining => false
     :open(message) => match found {
       :fault(fault) => message.is_fault(at.time, frame, limits, fault)
       :delivered(first_line, payload) => frame is :piece(number, bytes)
@@ -124,11 +138,7 @@ pub spec fn Watch.frame_shows(
         and bytes_missing(message.frames) <= 7
         and first_line == message.first_line
         and payload == carried(message.frames) + bytes.first_items(bytes_missing(message.frames))
-      :abandoned(progress) => message.has_reached(progress) and match frame {
-        :single(_) | :first(_, _) => true
-        :piece(number, bytes) => not message.fits(number, bytes)
-        :reply(_) => message.is_fault(at.time, frame, limits, :late_refusal)
-      }
+      :abandoned(progress) => message.has_reached(progress) and message.is_abandoned_by(frame)
       :refused(progress) => message.has_reached(progress)
         and frame is :reply(:overflow)
         and message.heeds_replies()
@@ -197,12 +207,13 @@ spec fn Watch.just_before(self, from: Int, now: Int, data: Data, limits: Limits)
 
 pub spec fn Watch.after_quiet(self, quiet: Int, is_reply: Bool, timeout: Int) -> Watch {
   patience = if is_reply { timeout } else { timeout + 127_000 }
-  if @scene is not :open(_) and quiet > patience { Watch { ..self, scene: :idle } } else { self }
+  scene: Scene = if @scene is not :open(_) and quiet > patience { :idle } else { @scene }
+  Watch { ..self, scene, excuses_piece: @excuses_piece and quiet <= timeout + 127_000 }
 }
 
 pub spec fn Watch.after_silence(self, now: Int, starts_again: Bool, limits: Limits) -> Watch {
   if @scene is :open(message) and has_timed_out(message.frames, now, starts_again, limits) {
-    Watch { scene: :draining, unanswered: none }
+    Watch { scene: :draining, unanswered: none, excuses_piece: true, may_resume: true }
   } else {
     self
   }
@@ -225,13 +236,22 @@ pub spec fn Watch.after_frame(self, at: Stamp, frame: Frame, limits: Limits) -> 
     else => :draining
   }
 
-  if frame is :reply(:wait) and expects_old_reply { return Watch { scene, unanswered: at.time } }
-  if frame is :reply(_) { return Watch { scene, unanswered: none } }
-  if @scene is :open(message) and message.may_owe_reply() {
-    return Watch { scene, unanswered: at.time }
+  abandons = @scene is :open(message) and message.is_abandoned_by(frame)
+  excuses_piece = match (@scene, frame) {
+    (_, :first(_, _)) => false
+    (_, :single(_)) => abandons
+    (_, :reply(:proceed(_))) => @excuses_piece or @may_resume
+    (:open(_), _) if scene is not :open(_) => scene is :draining
+    (:idle | :draining, :piece(_, _)) => true
+    else => @excuses_piece
   }
 
-  Watch { ..self, scene }
+  may_resume = frame is not (:single(_) | :first(_, _)) and (abandons or @may_resume)
+  next = Watch { ..self, scene, excuses_piece, may_resume }
+  if frame is :reply(:wait) and expects_old_reply { return Watch { ..next, unanswered: at.time } }
+  if frame is :reply(_) { return Watch { ..next, unanswered: none } }
+  if @scene is :open(open) and open.may_owe_reply() { return Watch { ..next, unanswered: at.time } }
+  next
 }
 
 spec fn Message.after(self, at: Stamp, frame: Frame, limits: Limits) -> Scene {
@@ -258,12 +278,15 @@ spec fn Message.after(self, at: Stamp, frame: Frame, limits: Limits) -> Scene {
 }
 
 pub spec fn Watch.after_defect(self, defect: Defect) -> Watch {
-  scene: Scene = match @scene {
-    :open(message) if defect is :unknown_status and not has_room(message.frames) => :draining
-    _ if defect.is_reply => @scene
-    :open(message) => :open(Message { ..message, is_out_of_step: true })
-    else => :draining
+  match @scene {
+    :open(message) if defect is :unknown_status and not has_room(message.frames) => Watch {
+      ..self,
+      scene: :draining,
+      excuses_piece: true,
+      may_resume: true,
+    }
+    _ if defect.is_reply => self
+    :open(message) => Watch { ..self, scene: :open(Message { ..message, is_out_of_step: true }) }
+    else => Watch { ..self, scene: :draining, excuses_piece: true }
   }
-
-  Watch { ..self, scene }
 }
