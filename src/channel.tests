@@ -342,3 +342,10 @@ test "a grant excuses nothing after a message that was delivered or refused" {
   expect last_findings("{each("{first} 013E", "{first} {one} {overflow}")} +5000000 {go}", two)
     == stray
 }
+
+test "an extra piece is a fault whatever happened in the message, and replies stay excused" {
+  opening = each(first, "{first} {first} {go}", "{first} {go} FF")
+  delivered = "{opening} {one} {two} {three} {each("", go, wait)}"
+  expect last_findings(delivered, "{go} {three} {go} {three}") == stray
+  expect last_findings(delivered, three) == stray
+}

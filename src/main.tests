@@ -1179,3 +1179,27 @@ test "a grant renews the excuse after a missed start, but not after a delivery" 
     expect run_command("check", input: log) == CommandResult { exit_code: 1, stdout }
   })
 }
+
+test "an extra piece is reported after a sender ran ahead" with scenarios {
+  log = """
+    (0.000000) can0 7E0#1008010203040506
+    (0.001000) can0 7E0#210708
+    (0.002000) can0 7E8#300000
+    (0.003000) can0 7E0#220708
+    (0.004000) can0 7E0#230708
+    """
+
+  stdout = """
+    line 2 (0.001000) can0 7E0:7E8 FAULT by sender 7E0: sent piece 1 without waiting for the receiver's permission
+    line 2 (0.001000) can0 7E0:7E8 delivered 8 bytes from line 1: 0102030405060708
+    line 4 (0.003000) can0 7E0:7E8 FAULT by sender 7E0: sent a piece with no message under way
+    messages: 1 delivered, 0 not delivered
+    faults: 2 by senders, 0 by receivers
+    frames: 5 checked, 0 of other identifiers
+
+    """
+
+  with_tool(() => {
+    expect run_command("check", input: log) == CommandResult { exit_code: 1, stdout }
+  })
+}
