@@ -347,6 +347,24 @@ proof fn the_excuse_for_a_piece_lasts(log: Log, now: Int) {
   if log.frames.last() is some((at, _)) { the_excuse_for_a_piece_lasts(log.earlier(), at.time) }
 }
 
+// Whether the sender's latest frame delivered a message, and interrupted no other.
+spec fn Log.sender_has_finished(self) -> Bool {
+  decreases @frames.size
+
+  (at, data) = @frames.last() else return false
+  before = @earlier()
+  if is_from(:receiver, data) { return before.sender_has_finished() }
+  not before.shows_next(at, data, :fault(:interrupted)) and any found: Finding {
+    before.shows_next(at, data, found) and found is :delivered(_, _)
+  }
+}
+
+// Nothing in that message, and no reply since, excuses one more piece.
+pub proof fn an_extra_piece_is_blamed(log: Log, at: Stamp, data: Data) {
+  require log.sender_has_finished() and is_piece(data)
+  claim log.shows_next(at, data, :fault(:stray_piece))
+}
+
 spec fn Log.switched(self, gap_within_blocks: Bool) -> Log {
   Log { ..self, limits: Limits { ..@limits, gap_within_blocks } }
 }
