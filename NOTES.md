@@ -48,8 +48,10 @@ None.
 - A grant, however late, renews that excuse for a piece if the direction's latest message was
   abandoned, or none has begun in the log. A wait, a refusal or a malformed reply doesn't. After a
   message that was delivered or refused, no reply begins an excuse for a piece, even one that was owed.
+- Once a long message is delivered, a further piece is a stray one, whatever happened in that message.
 - The rest of a message is still excused after the single frame that interrupted it, until the
-  direction falls quiet. So is a piece after a malformed frame, which may have begun a message.
+  direction falls quiet. So is a piece after a sender's malformed frame, which may have begun a
+  message, and after the refusal of a message in which the receiver's timing isn't judged.
 - A retry after `--timeout` less `--tolerance` is reported as a timeout, with the same excuses. As
   after any timeout, no earlier reply is owed any more.
 - The frame at which a timeout is reported is never also a stray one. A run of stray pieces is one

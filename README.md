@@ -177,6 +177,8 @@ Proved of `check`, for any frames, leaving aside the faults that terms add:
 - If a direction's latest message was abandoned, or none has begun, its sender is never blamed for a
   piece that comes within the timeout plus 127 ms of a grant, however late that was. Later frames
   keep this excuse alive until a new message or a quiet of that length, and no late reply ends it.
+- If a sender's latest frame delivered a message and interrupted no other, its next piece is blamed
+  as having no message under way, whatever happened in that message and whatever replies have come.
 - `--gap-within-blocks` changes no payload. At any frame, all that it can hide is that a block's
   first piece came too soon, and all that it can add is a missing reply that this would have excused.
 - A direction's frames show no fault and no missed start if, and only if, they all keep the agreement.

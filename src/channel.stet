@@ -409,7 +409,6 @@ fn Channel.add_piece(
 
   if transfer.assembly.is_complete() {
     @stage = if transfer.is_out_of_step { :draining } else { :idle }
-    @excuses_piece = transfer.is_out_of_step
     findings.push(:delivered(transfer.first_line, transfer.assembly.into_payload()))
   } else {
     @stage = :receiving(transfer)

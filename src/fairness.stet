@@ -363,6 +363,20 @@ spec fn Log.sender_has_finished(self) -> Bool {
 pub proof fn an_extra_piece_is_blamed(log: Log, at: Stamp, data: Data) {
   require log.sender_has_finished() and is_piece(data)
   claim log.shows_next(at, data, :fault(:stray_piece))
+
+  a_delivery_leaves_no_excuse(log)
+}
+
+proof fn a_delivery_leaves_no_excuse(log: Log) {
+  decreases log.frames.size
+
+  spec watch = log.watch()
+  claim if log.sender_has_finished() { watch.scene is :idle | :draining }
+  claim if log.sender_has_finished() or watch.scene is :open(_) {
+    not watch.excuses_piece and not watch.may_resume
+  }
+
+  if not log.frames.is_empty() { a_delivery_leaves_no_excuse(log.earlier()) }
 }
 
 spec fn Log.switched(self, gap_within_blocks: Bool) -> Log {

@@ -135,7 +135,7 @@ pub spec fn Watch.frame_shows(
       :fault(fault) => message.is_fault(at.time, frame, limits, fault)
       :delivered(first_line, payload) => frame is :piece(number, bytes)
         and message.fits(number, bytes)
-        and bytes_missing(message.frames) <= 7
+        and 0 < bytes_missing(message.frames) <= 7
         and first_line == message.first_line
         and payload == carried(message.frames) + bytes.first_items(bytes_missing(message.frames))
       :abandoned(progress) => message.has_reached(progress) and message.is_abandoned_by(frame)
@@ -239,9 +239,10 @@ pub spec fn Watch.after_frame(self, at: Stamp, frame: Frame, limits: Limits) -> 
   abandons = @scene is :open(message) and message.is_abandoned_by(frame)
   excuses_piece = match (@scene, frame) {
     (_, :first(_, _)) => false
-    (_, :single(_)) => abandons
+    _ if abandons => true
+    (_, :single(_)) => false
     (_, :reply(:proceed(_))) => @excuses_piece or @may_resume
-    (:open(_), _) if scene is not :open(_) => scene is :draining
+    (:open(_), :reply(:overflow)) if scene is not :open(_) => scene is :draining
     (:idle | :draining, :piece(_, _)) => true
     else => @excuses_piece
   }
