@@ -108,6 +108,12 @@ Where a log leaves room for doubt, the checker has these limits:
 - Any data frame, on any bus, shows that the logger was running, and an error frame doesn't, so
   joining two loggers' files can turn a cut-off message or a missed start into a fault, and a side
   that dies leaving only error frames gives exit code 3 and isn't named.
+- A new message ends the excuse for one that isn't being followed, so a correct reply that crosses
+  it can be blamed.
+- A frame joined to the end of a comment is part of the comment.
+- Extended or mixed addressing isn't detected, and can give a wrong payload.
+- Terms don't judge a reply that never comes, or excuse a sender that gives up early, so set
+  `--timeout` to the car maker's own.
 
 ## Holding each unit to its own terms
 
