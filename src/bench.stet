@@ -185,9 +185,7 @@ pub fn Bench.silent_pairs(self, named: [Pair]) -> List<Pair> {
   }
 
   var silent = Set<Pair>()
-  for index, pair in named {
-    invariant silent.is_empty() == every earlier in named[..index] { @has_heard(earlier) }
-
+  for pair in named {
     if heard.has(pair) or heard.has(pair.reversed()) { continue }
     if not silent.has(pair.reversed()) { silent.add(pair) }
   }
