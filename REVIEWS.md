@@ -116,3 +116,7 @@ All were seen, and each may be as intended. The numbers go on from the first rev
 13. **A sender that gives up on a broken term is blamed.** Under `7E8 delay=25ms`, with FIRST, no
     reply and a new message 150 ms later, only the sender is blamed, and the unit has "delay 0 of 0".
     Under `7E8 waits=2`, a sender that starts again after the third wait is blamed too.
+
+## Since then
+The bug is fixed, and the owner has settled all thirteen questions. The program changed for 1, 2, 8
+and 10, and stays as it was for the others. README.md and NOTES.md have today's rules.
