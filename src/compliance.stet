@@ -22,7 +22,7 @@ pub spec fn Watch.rules(
   }
 }
 
-// Rule 12 as the two sides would put it, for the terms that have excuses. A side is only blamed
+// Rule 8 as the two sides would put it, for the terms that have excuses. A side is only blamed
 // under them in its own turn, and in a log that would otherwise pass, no excuse hides a breach.
 pub proof fn the_excuses_for_terms_are_fair(
   log: Log,

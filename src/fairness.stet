@@ -1,4 +1,4 @@
-// Rule 6 as the two sides would put it. The rest of this module lists the checker's findings one by
+// Rule 5 as the two sides would put it. The rest of this module lists the checker's findings one by
 // one, and could share a mistake with the checker. These claims hold that list to `allows`, and
 // Bench's claims hold the checker to the list.
 part of judgment

@@ -1,4 +1,4 @@
-// Rule 6, tried from each side. One side is a small ISO-TP stack that keeps the agreement, whatever
+// Rule 5, tried from each side. One side is a small ISO-TP stack that keeps the agreement, whatever
 // it hears. The other does anything at all. The stacks share no code with the checker.
 import ./address { CanId, Pairing }
 import ./bench { Bench }
