@@ -1,15 +1,22 @@
-// These tests run the real main on a simulated machine.
+// The helpers for the tests in end_to_end/, which run the real main on a simulated machine. Each
+// file there has one subject, which its first line names.
 import codec
 import sim
 import server/scenarios { CommandResult, run_command, write_file }
 
-fn with_tool(scene: fn()) { scenarios.run(main, autostart: false, scene) }
+pub fn with_tool(scene: fn()) { scenarios.run(main, autostart: false, scene) }
 
-fn refusal(message: Str) -> CommandResult {
+pub fn refusal(message: Str) -> CommandResult {
   CommandResult { exit_code: 2, stderr: "brakebench: {message}\n" }
 }
 
-const clean_log = """
+// Runs the command with a terms file that holds `listed`.
+pub fn run_under(listed: Str, command: Str, input: Str = "") -> CommandResult {
+  write_file("terms.txt", listed)
+  run_command("{command} --terms terms.txt", input: input)
+}
+
+pub const clean_log = """
   # Reads a part number.
   (0.000) can0 7E0#0322F187CCCCCCCC
   (0.001) can0 123#FFFF
@@ -18,371 +25,14 @@ const clean_log = """
   (0.012) can0 7E8#2144454647AAAAAA
   """
 
-test "check prints the messages of a file or of standard input" with scenarios {
-  stdout = """
-    line 2 (0.000000) can0 7E0:7E8 delivered 3 bytes from line 2: 22F187
-    line 6 (0.012000) can0 7E8:7E0 delivered 10 bytes from line 4: 62F18741424344454647
-    messages: 2 delivered, 0 not delivered
-    faults: 0 by senders, 0 by receivers
-    frames: 4 checked, 1 of other identifiers
-
-    """
-
-  with_tool(() => {
-    write_file("bench.log", clean_log)
-    expect run_command("check bench.log") == CommandResult { stdout }
-    expect run_command("check", input: clean_log) == CommandResult { stdout }
-    expect run_command("check -", input: clean_log.replace("\n", "\r\n"))
-      == CommandResult { stdout }
-  })
-}
-
-test "check names the side at fault, and exits with 1" with scenarios {
-  log = """
-    (0.000) can0 760#1014010203040506
-    (0.001) can0 768#30
-    (0.002) can0 768#300000
-    (0.003) can0 760#220E0F1011121314
-    """
-
-  stdout = """
-    line 2 (0.001000) can0 760:768 FAULT by receiver 768: sent a reply of fewer than 3 bytes
-    line 4 (0.003000) can0 760:768 FAULT by sender 760: sent piece 2 when piece 1 was due
-    line 4 (0.003000) can0 760:768 abandoned the message from line 1 after 6 of 20 bytes
-    messages: 0 delivered, 1 not delivered
-    faults: 1 by senders, 1 by receivers
-    frames: 4 checked, 0 of other identifiers
-
-    """
-
-  with_tool(() => {
-    expect run_command("check --pair 768:760", input: log) == CommandResult { exit_code: 1, stdout }
-  })
-}
-
-test "a log that ends in the middle of a message exits with 3" with scenarios {
-  stdout = """
-    end of log can0 7E0:7E8 cut off the message from line 1 after 2 of 4294967295 bytes
-    messages: 0 delivered, 1 not delivered
-    faults: 0 by senders, 0 by receivers
-    frames: 1 checked, 0 of other identifiers
-
-    """
-
-  with_tool(() => {
-    expect run_command("check", input: "(0.0) can0 7E0#1000FFFFFFFF0102")
-      == CommandResult { exit_code: 3, stdout }
-  })
-}
-
-test "a log that can't be checked never passes" with scenarios {
-  nothing = refusal("no frame in the log belongs to a pair; name the pairs with --pair")
-  with_tool(() => {
-    expect run_command("check") == nothing
-    expect run_command("check -p 760:768", input: clean_log) == nothing
-    expect run_command("check absent.log") == refusal("\"absent.log\": no such file or folder")
-    expect run_command("check", input: "\n(0.0) can0 7E0#0")
-      == refusal("line 2: the data must be 0 to 8 bytes in hex")
-    expect run_command("check", input: "(0.0) can0 7E0##0013E")
-      == refusal("line 1: CAN FD frames aren't supported")
-    expect run_command("check -p 760:768 -p 760:769") == refusal("760 is in more than one pair")
-    expect run_command("check -p 760:760").exit_code == 2
-  })
-}
-
-test "frames behind a comment and a lone carriage return don't pass" with scenarios {
-  hidden = "(0.000000) can0 7E0#1016010203040506\r(0.001000) can0 7E0#2301020304050607"
-  with_tool(() => {
-    expect run_command("check", input: "# bench 4\r{hidden}\n(2.000000) can0 7E0#021003\n")
-      == refusal("line 1: a comment goes on after a carriage return; end lines with LF or CR LF")
-  })
-}
-
-table Line    | text: Str {
-  checked     | "(0.0) can0 7E0#013E"
-  other       | "(0.0) can0 123#013E"
-  other_fd    | "(0.0) can0 123##0013E"
-  remote      | "(0.0) can0 7E0#R"
-  error_frame | "(0.0) can0 20000004#0004000000000000"
-  comment     | "# bench 4"
-  indented    | " #"
-  blank       | ""
-}
-
-table Ending | text: Str {
-  lf         | "\n"
-  cr_lf      | "\r\n"
-  cr         | "\r"
-  cr_space   | "\r \t"
-  cr_cr_lf   | "\r\r\n"
-  lf_cr      | "\n\r"
-}
-
-// Few enough that a log with lone carriage returns is often still readable.
-type Lines = List<(Line, Ending)> where it.size <= 6
-
-test "a log only passes if all its frames were read, however its lines end" (lines: Lines)
-    with scenarios {
-  log = lines.map(((line, ending)) => "{line.text}{ending.text}").join("") + Line.checked.text
-  checked = lines.count(((line, _)) => line is :checked) + 1
-  others = lines.count(((line, _)) => line is :other | :other_fd)
-  with_tool(() => {
-    result = run_command("check", input: log)
-    if result.exit_code == 2 {
-      expect lines.any(((_, ending)) => not ending.text.has('\n'))
-    } else {
-      expect result.exit_code == 0
-      expect result.stdout.ends_with("frames: {checked} checked, {others} of other identifiers\n")
-    }
-  })
-}
-
-test "a frame may have a raw length after eight bytes, on any identifier" with scenarios {
-  log = """
-    # bench 4
-    (0.000000) can0 123#1122334455667788_E
-    (0.001000) can0 123#R8_9
-    (0.002000) can0 7E0#0701020304050607_f
-
-    """
-
-  stdout = """
-    line 4 (0.002000) can0 7E0:7E8 delivered 7 bytes from line 4: 01020304050607
-    messages: 1 delivered, 0 not delivered
-    faults: 0 by senders, 0 by receivers
-    frames: 1 checked, 1 of other identifiers
-
-    """
-
-  with_tool(() => {
-    expect run_command("check", input: log.replace("\n", "\r\n")) == CommandResult { stdout }
-    expect run_command("check", input: "(0.000000) can0 7E0#021003_E\n")
-      == refusal("line 1: the data must be 0 to 8 bytes in hex")
-  })
-}
-
-// Each stretch of a log is on a pair of its own. x and y stand for its identifiers' last digits.
-table Stretch  | lines: Str {
-  delivered    | "7Ex#013E"
-  ignored      | "12x#013E"
-  refused      | "7Ex#1008010203040506 7Ey#320000"
-  cut_off      | "7Ex#1008010203040506"
-  missed_start | "7Ex#2107"
-  bad_sender   | "7Ex#FF"
-  bad_receiver | "7Ey#30"
-  unreadable   | "7Ex#013"
-  can_fd       | "7Ex##0013E"
-}
-
-test "the exit code is that of the worst thing in a log, wherever it is" with scenarios {
-  stretches = [each(Stretch.all), each(Stretch.all)]
-  var log = ""
-  for index, stretch in stretches {
-    lines = stretch.lines.replace("x", "{index}").replace("y", "{index + 8}")
-    for line in lines.words() { log.add("(0.0) can0 {line}\n") }
-  }
-
-  is_unusable = stretches.any(stretch => stretch is :unreadable | :can_fd)
-    or stretches.all(stretch => stretch is :ignored)
-  has_fault = stretches.any(stretch => stretch is :bad_sender | :bad_receiver)
-  has_loss = stretches.any(stretch => stretch is :refused | :cut_off | :missed_start)
-  with_tool(() => {
-    result = run_command("check", input: log)
-    expect result.exit_code
-      == if is_unusable { 2 } else if has_fault { 1 } else if has_loss { 3 } else { 0 }
-    expect result.stdout.contains("messages: ") == not is_unusable
-  })
-}
-
-test "a log whose time runs backward doesn't pass" with scenarios {
-  with_tool(() => {
-    expect run_command("check", input: "(2.0) can0 7E0#013E\n(1.0) can0 7E0#013E")
-      == CommandResult {
-        ..refusal("line 2: the time is before that of an earlier frame of the same pair"),
-        stdout: "line 1 (2.000000) can0 7E0:7E8 delivered 1 byte from line 1: 3E\n",
-      }
-  })
-}
-
-test "--tolerance allows for jitter in the log's times" with scenarios {
-  log = """
-    (0.0000) can0 7E0#1014010203040506
-    (0.0010) can0 7E8#300005
-    (0.0020) can0 7E0#210708090A0B0C0D
-    (0.0069) can0 7E0#220E0F1011121314
-    """
-
-  with_tool(() => {
-    strict = run_command("check", input: log)
-    expect strict.exit_code == 1
-    expect strict.stdout.contains(
-      "sender 7E0: sent piece 2 after 4.9ms, but the minimum gap is 5ms"
-    )
-    expect run_command("check --tolerance 99us", input: log).exit_code == 1
-    expect run_command("check --tolerance 100us", input: log).exit_code == 0
-    expect run_command("check --tolerance=-1ms", input: log).exit_code == 2
-  })
-}
-
-test "--gap-within-blocks lets a block's first piece come at once, but not its second"
-    with scenarios {
-  blocks = """
-    (0.001000) can0 7E8#300214
-    (0.002000) can0 7E0#210708090A0B0C0D
-    (0.022000) can0 7E0#220E0F1011121314
-    (0.023000) can0 7E8#300214
-    (0.024000) can0 7E0#2315161718191A1B
-    """
-
-  prompt = "(0.000000) can0 7E0#101B010203040506\n{blocks}"
-  prompt_report = """
-    line 6 (0.024000) can0 7E0:7E8 delivered 27 bytes from line 1: 0102030405060708090A0B0C0D0E0F101112131415161718191A1B
-    messages: 1 delivered, 0 not delivered
-    faults: 0 by senders, 0 by receivers
-    frames: 6 checked, 0 of other identifiers
-
-    """
-
-  hasty = "(0.000000) can0 7E0#1022010203040506\n{blocks}\n(0.025000) can0 7E0#241C1D1E1F202122"
-  hasty_report = """
-    line 7 (0.025000) can0 7E0:7E8 FAULT by sender 7E0: sent piece 4 after 1ms, but the minimum gap is 20ms
-    line 7 (0.025000) can0 7E0:7E8 delivered 34 bytes from line 1: 0102030405060708090A0B0C0D0E0F101112131415161718191A1B1C1D1E1F202122
-    messages: 1 delivered, 0 not delivered
-    faults: 1 by senders, 0 by receivers
-    frames: 7 checked, 0 of other identifiers
-
-    """
-
-  with_tool(() => {
-    expect run_command("check", input: prompt).exit_code == 1
-    expect run_command("check --gap-within-blocks", input: prompt)
-      == CommandResult { stdout: prompt_report }
-    expect run_command("check --gap-within-blocks", input: hasty)
-      == CommandResult { exit_code: 1, stdout: hasty_report }
-  })
-}
-
-test "--gap-within-blocks lifts nothing after a reply in the middle of a block" with scenarios {
-  log = """
-    (0.000000) can0 7E0#1014010203040506
-    (0.001000) can0 7E8#300014
-    (0.002000) can0 7E0#210708090A0B0C0D
-    (0.003000) can0 7E8#300014
-    (0.004000) can0 7E0#220E0F1011121314
-    """
-
-  stdout = """
-    line 4 (0.003000) can0 7E0:7E8 FAULT by receiver 7E8: replied in the middle of a block
-    line 5 (0.004000) can0 7E0:7E8 FAULT by sender 7E0: sent piece 2 after 2ms, but the minimum gap is 20ms
-    line 5 (0.004000) can0 7E0:7E8 delivered 20 bytes from line 1: 0102030405060708090A0B0C0D0E0F1011121314
-    messages: 1 delivered, 0 not delivered
-    faults: 1 by senders, 1 by receivers
-    frames: 5 checked, 0 of other identifiers
-
-    """
-
-  with_tool(() => {
-    expect run_command("check --gap-within-blocks", input: log)
-      == CommandResult { exit_code: 1, stdout }
-  })
-}
-
-test "a dead control unit is blamed, and not the tester that retries" with scenarios {
-  log = """
-    (0.000000) can0 7E0#1014010203040506
-    (1.000000) can0 7E0#1014010203040506
-    (2.000000) can0 7E0#1014010203040506
-    (3.000000) can0 7E8#300000
-    (3.001000) can0 7E0#210708090A0B0C0D
-    (3.002000) can0 7E0#220E0F1011121314
-    """
-
-  stdout = """
-    line 2 (1.000000) can0 7E0:7E8 FAULT by receiver 7E8: sent no reply in time after line 1 (0.000000)
-    line 2 (1.000000) can0 7E0:7E8 abandoned the message from line 1 after 6 of 20 bytes
-    line 3 (2.000000) can0 7E0:7E8 FAULT by receiver 7E8: sent no reply in time after line 2 (1.000000)
-    line 3 (2.000000) can0 7E0:7E8 abandoned the message from line 2 after 6 of 20 bytes
-    line 6 (3.002000) can0 7E0:7E8 delivered 20 bytes from line 3: 0102030405060708090A0B0C0D0E0F1011121314
-    messages: 1 delivered, 2 not delivered
-    faults: 0 by senders, 2 by receivers
-    frames: 6 checked, 0 of other identifiers
-
-    """
-
-  with_tool(() => {
-    expect run_command("check", input: log) == CommandResult { exit_code: 1, stdout }
-  })
-}
-
-test "a retry may be early by --tolerance, and no more" with scenarios {
-  log = """
-    (0.000000) can0 7E0#1014010203040506
-    (0.999000) can0 7E0#1014010203040506
-    (1.997999) can0 7E0#021003
-    """
-
-  stdout = """
-    line 2 (0.999000) can0 7E0:7E8 FAULT by receiver 7E8: sent no reply in time after line 1 (0.000000)
-    line 2 (0.999000) can0 7E0:7E8 abandoned the message from line 1 after 6 of 20 bytes
-    line 3 (1.997999) can0 7E0:7E8 FAULT by sender 7E0: began a new message before finishing the last
-    line 3 (1.997999) can0 7E0:7E8 abandoned the message from line 2 after 6 of 20 bytes
-    line 3 (1.997999) can0 7E0:7E8 delivered 2 bytes from line 3: 1003
-    messages: 1 delivered, 2 not delivered
-    faults: 1 by senders, 1 by receivers
-    frames: 3 checked, 0 of other identifiers
-
-    """
-
-  with_tool(() => {
-    expect run_command("check --tolerance 1ms", input: log)
-      == CommandResult { exit_code: 1, stdout }
-  })
-}
-
-test "other traffic shows that a silence outlasted --timeout" with scenarios {
-  log = "(5.0) can0 7E0#1014010203040506\n(5.2) can0 123#00"
-  stdout = """
-    end of log can0 7E0:7E8 FAULT by receiver 7E8: sent no reply in time after line 1 (5.000000)
-    end of log can0 7E0:7E8 abandoned the message from line 1 after 6 of 20 bytes
-    messages: 0 delivered, 1 not delivered
-    faults: 0 by senders, 1 by receivers
-    frames: 1 checked, 1 of other identifiers
-
-    """
-
-  with_tool(() => {
-    expect run_command("check", input: log).exit_code == 3
-    expect run_command("check --timeout 150ms", input: log)
-      == CommandResult { exit_code: 1, stdout }
-    expect run_command("check --timeout 0s", input: log).exit_code == 2
-  })
-}
-
-test "a stray piece is a fault only once the log has run for the timeout and a gap" with scenarios {
-  with_tool(() => {
-    expect run_command("check", input: "(5.0) can0 123#00\n(6.127) can0 7E0#2100").exit_code == 3
-    expect run_command("check", input: "(5.0) can0 123#00\n(6.128) can0 7E0#2100").exit_code == 1
-  })
-}
-
-test "a log may begin among pieces whose gap is longer than --timeout" with scenarios {
-  log = """
-    (0.0) can0 7E0#210708090A0B0C0D
-    (0.1) can0 7E0#220E0F1011121314
-    (0.2) can0 7E0#231516
-    """
-
-  stdout = """
-    line 1 (0.000000) can0 7E0:7E8 missed the start of a message, which began before the log did
-    messages: 0 delivered, 1 not delivered
-    faults: 0 by senders, 0 by receivers
-    frames: 3 checked, 0 of other identifiers
-
-    """
-
-  with_tool(() => {
-    expect run_command("check --timeout 50ms", input: log) == CommandResult { exit_code: 3, stdout }
-  })
+// One identifier's terms, for a test to draw.
+pub table Demand | line: Str {
+  prompt         | "delay=500us"
+  patient        | "delay=100ms waits=1"
+  never_waits    | "waits=0 padding=00"
+  small_blocks   | "block=0..8"
+  short_gaps     | "padding=AA gap=0..10ms"
+  padded         | "padding=55"
 }
 
 test "generate prints both sides of the transfer" with scenarios {
@@ -449,11 +99,6 @@ test "check passes whatever generate prints" (payload: Payload, profile: Profile
     expect result.stdout.contains(" {pair} delivered ")
     expect result.stdout.contains("from line 1: {codec.hex(payload).upper_ascii()}\n")
   })
-}
-
-fn run_under(listed: Str, command: Str, input: Str = "") -> CommandResult {
-  write_file("terms.txt", listed)
-  run_command("{command} --terms terms.txt", input: input)
 }
 
 test "a log that keeps its terms passes, and says how many frames were judged" with scenarios {
@@ -697,15 +342,6 @@ test "generate prints nothing if any frame would break a term" with scenarios {
   })
 }
 
-table Demand   | line: Str {
-  prompt       | "delay=500us"
-  patient      | "delay=100ms waits=1"
-  never_waits  | "waits=0 padding=00"
-  small_blocks | "block=0..8"
-  short_gaps   | "padding=AA gap=0..10ms"
-  padded       | "padding=55"
-}
-
 test "generate refuses just the frames that check would blame for a term" (
   payload: Payload,
   profile: Profile,
@@ -933,69 +569,6 @@ test "each identifier has its own score and first breach on each bus" (steps: St
   })
 }
 
-test "a named pair with no frames doesn't pass" with scenarios {
-  log = """
-    (0.000000) can0 7E0#023E005555555555
-    (0.100000) can0 760#1014010203040506
-    (0.101000) can0 768#300000
-    (0.102000) can0 760#220708090A0B0C0D
-    """
-
-  stdout = """
-    line 1 (0.000000) can0 7E0:7E8 delivered 2 bytes from line 1: 3E00
-    messages: 1 delivered, 0 not delivered
-    faults: 0 by senders, 0 by receivers
-    frames: 1 checked, 3 of other identifiers
-    pair 769:761 not checked: no frames
-    pair 740:748 not checked: no frames
-    terms broken by 7E0 on can0: padding 0 of 1
-
-    """
-
-  with_tool(() => {
-    expect run_under("7E0 padding=55\n", "check -p 769:761 -p 7E0:7E8 -p 740:748", log)
-      == CommandResult { exit_code: 3, stdout }
-  })
-}
-
-table Unheard | pair: Str | line: Str {
-  absent      | "700:708" | ""
-  remote      | "710:718" | "can0 710#R"
-  extended    | "720:728" | "can0 00000720#013E"
-}
-
-table Heard  | pair: Str | line: Str                   | exit_code: u8 {
-  sender     | "730:738" | "can0 730#013E"             | 0
-  partner    | "740:748" | "can1 748#013E"             | 0
-  only_reply | "750:758" | "can0 758#300000"           | 3
-  cut_off    | "760:768" | "can0 760#1008010203040506" | 3
-  malformed  | "770:778" | "can0 770#FF"               | 1
-}
-
-test "just the named pairs that sent no checked frame are listed, once each and in order" (
-  before: List<Unheard>,
-  heard: Heard,
-  after: List<Unheard>,
-) with scenarios {
-  names = before.map(named => named.pair) + [heard.pair] + after.map(named => named.pair)
-  lines = (Unheard.all.map(named => named.line) + [heard.line]).filter(line => line != "")
-  log = lines.map(line => "(0.0) {line}\n").join("")
-  silent = Set.of(before + after).map(named => "pair {named.pair} not checked: no frames\n")
-  with_tool(() => {
-    result = run_command("check -p {names.join(" -p ")}", input: log)
-    expect result.stdout.ends_with("of other identifiers\n{silent.join("")}")
-    expect result.exit_code
-      == if heard.exit_code == 0 and not silent.is_empty() { 3 } else { heard.exit_code }
-  })
-}
-
-test "a pair is the same either way round" with scenarios {
-  with_tool(() => {
-    result = run_command("check -p 7e9:7e1 -p 7E8:7E0 -p 7E1:7E9 -p 7E0:7E8", input: clean_log)
-    expect result.stdout.ends_with("of other identifiers\npair 7E9:7E1 not checked: no frames\n")
-  })
-}
-
 test "a second --terms is refused" with scenarios {
   log = """
     (0.000000) can0 760#1008010203040506
@@ -1121,85 +694,5 @@ test "an option's refusal suggests only times that it accepts" with scenarios {
         expect run_command("check {option}={form}", input: clean_log).exit_code == 0
       }
     }
-  })
-}
-
-test "only the receiver is blamed for late grants that the sender obeys" with scenarios {
-  (early, late) = each(("1.05", "2.10"), ("1.20", "2.40"))
-  log = """
-    (0.000000) can0 7E0#1014010203040506
-    ({early}0000) can0 7E8#300100
-    ({early}1000) can0 7E0#210708090A0B0C0D
-    ({late}0000) can0 7E8#300100
-    ({late}1000) can0 7E0#220E0F1011121314
-    """
-
-  stdout = """
-    line 2 ({early}0000) can0 7E0:7E8 FAULT by receiver 7E8: sent no reply in time after line 1 (0.000000)
-    line 2 ({early}0000) can0 7E0:7E8 abandoned the message from line 1 after 6 of 20 bytes
-    line 4 ({late}0000) can0 7E0:7E8 FAULT by receiver 7E8: replied with no message under way
-    messages: 0 delivered, 1 not delivered
-    faults: 0 by senders, 2 by receivers
-    frames: 5 checked, 0 of other identifiers
-
-    """
-
-  with_tool(() => {
-    expect run_command("check", input: log) == CommandResult { exit_code: 1, stdout }
-  })
-}
-
-test "a grant renews the excuse after a missed start, but not after a delivery" with scenarios {
-  log = """
-    (0.000000) can0 7E0#210708090A0B0C0D
-    (5.000000) can0 7E8#300100
-    (6.127000) can0 7E0#220E0F1011121314
-    (10.000000) can0 7E8#300100
-    (11.127001) can0 7E0#2315161718191A1B
-    (20.000000) can0 7E0#023E00
-    (20.100000) can0 7E8#300100
-    (20.101000) can0 7E0#210708090A0B0C0D
-    """
-
-  stdout = """
-    line 1 (0.000000) can0 7E0:7E8 missed the start of a message, which began before the log did
-    line 2 (5.000000) can0 7E0:7E8 FAULT by receiver 7E8: replied with no message under way
-    line 4 (10.000000) can0 7E0:7E8 FAULT by receiver 7E8: replied with no message under way
-    line 5 (11.127001) can0 7E0:7E8 FAULT by sender 7E0: sent a piece with no message under way
-    line 6 (20.000000) can0 7E0:7E8 delivered 2 bytes from line 6: 3E00
-    line 7 (20.100000) can0 7E0:7E8 FAULT by receiver 7E8: replied with no message under way
-    line 8 (20.101000) can0 7E0:7E8 FAULT by sender 7E0: sent a piece with no message under way
-    messages: 1 delivered, 1 not delivered
-    faults: 2 by senders, 3 by receivers
-    frames: 8 checked, 0 of other identifiers
-
-    """
-
-  with_tool(() => {
-    expect run_command("check", input: log) == CommandResult { exit_code: 1, stdout }
-  })
-}
-
-test "an extra piece is reported after a sender ran ahead" with scenarios {
-  log = """
-    (0.000000) can0 7E0#1008010203040506
-    (0.001000) can0 7E0#210708
-    (0.002000) can0 7E8#300000
-    (0.003000) can0 7E0#220708
-    (0.004000) can0 7E0#230708
-    """
-
-  stdout = """
-    line 2 (0.001000) can0 7E0:7E8 FAULT by sender 7E0: sent piece 1 without waiting for the receiver's permission
-    line 2 (0.001000) can0 7E0:7E8 delivered 8 bytes from line 1: 0102030405060708
-    line 4 (0.003000) can0 7E0:7E8 FAULT by sender 7E0: sent a piece with no message under way
-    messages: 1 delivered, 0 not delivered
-    faults: 2 by senders, 0 by receivers
-    frames: 5 checked, 0 of other identifiers
-
-    """
-
-  with_tool(() => {
-    expect run_command("check", input: log) == CommandResult { exit_code: 1, stdout }
   })
 }
