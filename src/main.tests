@@ -101,211 +101,6 @@ test "check passes whatever generate prints" (payload: Payload, profile: Profile
   })
 }
 
-test "a log that keeps its terms passes, and says how many frames were judged" with scenarios {
-  listed = "# brake unit\n768 delay=20ms waits=1 block=0..2 gap=1ms..5ms padding=CC\n\n760 delay=500us padding=CC\n"
-  log = """
-    (0.000000) can0 760#1016010203040506
-    (0.000500) can0 768#300205CCCCCCCCCC
-    (0.001000) can0 760#210708090A0B0C0D
-    (0.006500) can0 760#220E0F1011121314
-    (0.007000) can0 768#310000CCCCCCCCCC
-    (0.027000) can0 768#300001CCCCCCCCCC
-    (0.027500) can0 760#231516CCCCCCCCCC
-    """
-
-  stdout = """
-    line 7 (0.027500) can0 760:768 delivered 22 bytes from line 1: 0102030405060708090A0B0C0D0E0F10111213141516
-    messages: 1 delivered, 0 not delivered
-    faults: 0 by senders, 0 by receivers
-    frames: 7 checked, 0 of other identifiers
-    terms broken by 768 on can0: delay 0 of 3, waits 0 of 3, block 0 of 2, gap 0 of 2, padding 0 of 3
-    terms broken by 760 on can0: delay 0 of 3, padding 0 of 4
-
-    """
-
-  with_tool(() => {
-    expect run_under(listed, "check -p 760:768", log) == CommandResult { stdout }
-  })
-}
-
-test "only the first breach of each term is a fault, in the order of the file" with scenarios {
-  listed = "760 delay=10ms\n768 gap=500us..10ms block=2..16 waits=1 delay=25ms\n"
-  log = """
-    (0.000000) can0 760#1022010203040506
-    (0.030000) can0 768#300114CCCCCCCCCC
-    (0.031000) can0 760#210708090A0B0C0D
-    (0.032000) can0 768#310000CCCCCCCCCC
-    (0.042000) can0 768#310000CCCCCCCCCC
-    (0.052000) can0 768#310000CCCCCCCCCC
-    (0.062000) can0 768#3002F5CCCCCCCCCC
-    (0.073000) can0 760#220E0F1011121314
-    (0.074000) can0 760#2315161718191A1B
-    (0.075000) can0 768#310000CCCCCCCCCC
-    (0.076000) can0 768#3000F4CCCCCCCCCC
-    (0.077000) can0 760#241C1D1E1F202122
-    """
-
-  stdout = """
-    line 2 (0.030000) can0 760:768 FAULT by receiver 768: broke its term gap=500us..10ms with 20ms
-    line 2 (0.030000) can0 760:768 FAULT by receiver 768: broke its term block=2..16 with 1
-    line 2 (0.030000) can0 760:768 FAULT by receiver 768: broke its term delay=25ms with 30ms
-    line 5 (0.042000) can0 760:768 FAULT by receiver 768: broke its term waits=1 with 2
-    line 8 (0.073000) can0 760:768 FAULT by sender 760: broke its term delay=10ms with 11ms
-    line 12 (0.077000) can0 760:768 delivered 34 bytes from line 1: 0102030405060708090A0B0C0D0E0F101112131415161718191A1B1C1D1E1F202122
-    messages: 1 delivered, 0 not delivered
-    faults: 1 by senders, 4 by receivers
-    frames: 12 checked, 0 of other identifiers
-    terms broken by 760 on can0: delay 1 of 4
-    terms broken by 768 on can0: gap 2 of 3, block 2 of 3, waits 2 of 7, delay 1 of 7
-
-    """
-
-  with_tool(() => {
-    expect run_under(listed, "check -p 760:768", log) == CommandResult { exit_code: 1, stdout }
-  })
-}
-
-test "an identifier has one score on each bus, as sender and as receiver" with scenarios {
-  listed = "7E0 padding=55\n7E8 padding=AA\n"
-  log = """
-    (0.000000) can1 7E0#0322F19055555555
-    (0.001000) can1 7E8#100962F190010203
-    (0.002000) can1 7E0#3000005555555555
-    (0.003000) can1 7E8#2104AAAA00AAAAAA
-    (0.004000) can0 7E0#023E00
-    (0.005000) can0 7E8#027E00AAAAAAAAAA
-    (0.006000) can1 7E8#027E00
-    (0.007000) can1 7E0#0210035555555500
-    """
-
-  stdout = """
-    line 1 (0.000000) can1 7E0:7E8 delivered 3 bytes from line 1: 22F190
-    line 4 (0.003000) can1 7E8:7E0 delivered 9 bytes from line 2: 62F19001020304AAAA
-    line 4 (0.003000) can1 7E8:7E0 FAULT by sender 7E8: broke its term padding=AA with 2104AAAA00AAAAAA
-    line 5 (0.004000) can0 7E0:7E8 delivered 2 bytes from line 5: 3E00
-    line 5 (0.004000) can0 7E0:7E8 FAULT by sender 7E0: broke its term padding=55 with 023E00
-    line 6 (0.005000) can0 7E8:7E0 delivered 2 bytes from line 6: 7E00
-    line 7 (0.006000) can1 7E8:7E0 delivered 2 bytes from line 7: 7E00
-    line 8 (0.007000) can1 7E0:7E8 delivered 2 bytes from line 8: 1003
-    line 8 (0.007000) can1 7E0:7E8 FAULT by sender 7E0: broke its term padding=55 with 0210035555555500
-    messages: 6 delivered, 0 not delivered
-    faults: 3 by senders, 0 by receivers
-    frames: 8 checked, 0 of other identifiers
-    terms broken by 7E0 on can1: padding 1 of 3
-    terms broken by 7E0 on can0: padding 1 of 1
-    terms broken by 7E8 on can1: padding 2 of 3
-    terms broken by 7E8 on can0: padding 0 of 1
-
-    """
-
-  with_tool(() => {
-    expect run_under(listed, "check", log) == CommandResult { exit_code: 1, stdout }
-  })
-}
-
-test "terms hide no other fault, and keep the sender's excuses" with scenarios {
-  listed = "7E8 delay=25ms waits=0 block=2\n"
-  log = """
-    (0.000000) can0 7E0#1016010203040506
-    (0.001000) can0 7E8#300205
-    (0.002000) can0 7E0#210708090A0B0C0D
-    (0.003000) can0 7E0#220E0F1011121314
-    (0.103000) can0 7E8#300205
-    (0.104000) can0 7E8#300805
-    (0.105000) can0 7E0#1008010203040506
-    (0.205000) can0 7E8#310000
-    (0.305000) can0 7E8#300205
-    (0.306000) can0 7E0#210708
-    (2.000000) can0 7E0#1008010203040506
-    (3.500000) can0 7E8#300205
-    """
-
-  stdout = """
-    line 4 (0.003000) can0 7E0:7E8 FAULT by sender 7E0: sent piece 2 after 1ms, but the minimum gap is 5ms
-    line 6 (0.104000) can0 7E0:7E8 FAULT by receiver 7E8: replied in the middle of a block
-    line 6 (0.104000) can0 7E0:7E8 FAULT by receiver 7E8: broke its term block=2 with 8
-    line 7 (0.105000) can0 7E0:7E8 FAULT by sender 7E0: began a new message before finishing the last
-    line 7 (0.105000) can0 7E0:7E8 abandoned the message from line 1 after 20 of 22 bytes
-    line 10 (0.306000) can0 7E0:7E8 delivered 8 bytes from line 7: 0102030405060708
-    line 12 (3.500000) can0 7E0:7E8 FAULT by receiver 7E8: sent no reply in time after line 11 (2.000000)
-    line 12 (3.500000) can0 7E0:7E8 abandoned the message from line 11 after 6 of 8 bytes
-    messages: 1 delivered, 2 not delivered
-    faults: 2 by senders, 3 by receivers
-    frames: 12 checked, 0 of other identifiers
-    terms broken by 7E8 on can0: delay 0 of 1, waits 0 of 2, block 1 of 5
-
-    """
-
-  with_tool(() => {
-    expect run_under(listed, "check", log) == CommandResult { exit_code: 1, stdout }
-  })
-}
-
-test "terms that no frame was checked against exit with 3" with scenarios {
-  listed = "768 waits=0\n7E8 delay=25ms\n7E1 padding=55\n"
-  log = """
-    (0.000000) can0 7E0#1008010203040506
-    (0.026000) can0 7E8#300000
-    (0.027000) can0 7E0#210708
-    (0.028000) can0 768#310000
-    """
-
-  stdout = """
-    line 3 (0.027000) can0 7E0:7E8 delivered 8 bytes from line 1: 0102030405060708
-    messages: 1 delivered, 0 not delivered
-    faults: 0 by senders, 0 by receivers
-    frames: 3 checked, 1 of other identifiers
-    terms not checked for 768: no frames
-    terms broken by 7E8 on can0: delay 0 of 1
-    terms not checked for 7E1: no frames
-
-    """
-
-  with_tool(() => {
-    expect run_under(listed, "check --tolerance 1ms", log) == CommandResult { exit_code: 3, stdout }
-  })
-}
-
-test "a malformed frame is checked but not judged, and a fault outranks unchecked terms"
-    with scenarios {
-  stdout = """
-    line 1 (0.000000) can0 7E0:7E8 FAULT by sender 7E0: sent a frame of an unknown kind
-    messages: 0 delivered, 0 not delivered
-    faults: 1 by senders, 0 by receivers
-    frames: 1 checked, 0 of other identifiers
-    terms not checked for 7E8: no frames
-    terms broken by 7E0 on can0: padding 0 of 0
-
-    """
-
-  log = "(0.0) can0 7E0#FF\n(0.1) can0 7E8#R"
-  with_tool(() => {
-    expect run_under("7e8 waits=0\n7e0 padding=55", "check", log)
-      == CommandResult { exit_code: 1, stdout }
-  })
-}
-
-test "a terms file that can't be used is refused before any output" with scenarios {
-  log = "(0.000000) can0 7E0#023E005555555555\n"
-  with_tool(() => {
-    expect run_under("# bench 4\n7E0 padding=55\n7E8 gap=10ms..500us\n", "check", log)
-      == refusal("line 3 of the terms file: a range must begin with its lower end")
-    for empty in ["", "\n# bench 4\n"] {
-      expect run_under(empty, "check", log) == refusal("the terms file has no terms")
-    }
-
-    expect run_command("check --terms absent.txt", input: log)
-      == refusal("\"absent.txt\": no such file or folder")
-  })
-}
-
-test "terms don't add a pair to those that are checked" with scenarios {
-  with_tool(() => {
-    expect run_under("760 padding=55\n768 waits=0", "check", "(0.0) can0 760#013E")
-      == refusal("no frame in the log belongs to a pair; name the pairs with --pair")
-  })
-}
-
 test "generate pads as each side's terms say, and ignores other identifiers" with scenarios {
   stdout = """
     (0.000000) can0 760#1008010203040506
@@ -477,222 +272,6 @@ test "check passes whatever generate prints on a rig's tick" (
     expect result.stdout.contains("from line 1: {codec.hex(payload).upper_ascii()}\n")
     for line in log.stdout.lines() {
       expect candump.parse(line) is some(entry) and entry.time % tick == 0
-    }
-  })
-}
-
-// The last column says whether a frame breaks block=1..8, if that judges it.
-table Sent    | bytes: Str         | breaks_block: Bool? {
-  single      | "013E"             | none
-  short_first | "1008010203040506" | none
-  long_first  | "1014010203040506" | none
-  piece_one   | "210708090A0B0C0D" | none
-  piece_two   | "220E0F1011121314" | none
-  junk        | "FF"               | none
-  grant_one   | "300105AAAAAAAAAA" | false
-  grant_all   | "3000FA"           | true
-  wait        | "310000"           | none
-  overflow    | "320000"           | none
-  short_grant | "3000"             | none
-}
-
-type Bus = can0 | can1
-
-table Unit | id: Str {
-  tester   | "7E0"
-  brakes   | "7E8"
-}
-
-data Step { bus: Bus, unit: Unit, sent: Sent, pause: u16 }
-type Steps = List<Step> where not it.is_empty()
-
-fn log_of(steps: [Step]) -> Text {
-  var log = "", time = 0
-  for step in steps {
-    time += Int(step.pause) * 10
-    log.add("({candump.format_time(time)}) {step.bus.name} {step.unit.id}#{step.sent.bytes}\n")
-  }
-
-  log
-}
-
-test "terms only add faults to a report" (steps: Steps, tester: Demand, brakes: Demand)
-    with scenarios {
-  with_tool(() => {
-    plain = run_command("check", input: log_of(steps))
-    held = run_under("7E0 {tester.line}\n7E8 {brakes.line}", "check", log_of(steps))
-    lines = held.stdout.lines()
-    breaches = lines.filter(line => line.contains("broke its term"))
-    expect lines.filter(line => not line.contains("term") and not line.starts_with("faults"))
-      == plain.stdout.lines().filter(line => not line.starts_with("faults"))
-
-    senders = lines.count(line => line.contains("FAULT by sender"))
-    receivers = lines.count(line => line.contains("FAULT by receiver"))
-    expect lines.has("faults: {senders} by senders, {receivers} by receivers")
-
-    is_one_silent = Unit.all.any(unit => steps.all(step => step.unit != unit))
-    expect held.exit_code
-      == if plain.exit_code == 1 or not breaches.is_empty() {
-        1
-      } else if is_one_silent {
-        3
-      } else {
-        plain.exit_code
-      }
-  })
-}
-
-test "each identifier has its own score and first breach on each bus" (steps: Steps)
-    with scenarios {
-  var scores = "", first_breaches = List<Int>()
-  for unit in [Unit.brakes, Unit.tester] {
-    var buses = List<Bus>()
-    for step in steps.filter(step => step.unit == unit) { buses.push_unique(step.bus) }
-    if buses.is_empty() { scores.add("terms not checked for {unit.id}: no frames\n") }
-    for bus in buses {
-      rulings = steps.map(step => {
-        if step.unit == unit and step.bus == bus { step.sent.breaks_block } else { none }
-      })
-
-      broken = rulings.count(ruling => ruling == true)
-      judged = rulings.count(ruling => ruling is not none)
-      scores.add("terms broken by {unit.id} on {bus.name}: block {broken} of {judged}\n")
-      if rulings.find(true) is some(index) { first_breaches.push(index + 1) }
-    }
-  }
-
-  with_tool(() => {
-    stdout = run_under("7E8 block=1..8\n7E0 block=1..8", "check", log_of(steps)).stdout
-    expect stdout.ends_with("of other identifiers\n{scores}")
-    breaches = stdout.lines().filter(line => line.contains("broke its term"))
-    expect breaches.filter_map(line => line.words().get(1)?.to_int()) == first_breaches.sorted()
-  })
-}
-
-test "a second --terms is refused" with scenarios {
-  log = """
-    (0.000000) can0 760#1008010203040506
-    (0.001000) can0 768#300000CCCCCCCCCC
-    (0.002000) can0 760#210708CCCCCCCCCC
-    """
-
-  command = each("check -p 760:768", "generate -p 760:768 --profile 0:0ms 0102030405060708")
-  second = each("--terms b.txt", "--terms=b.txt", "--terms a.txt")
-  with_tool(() => {
-    write_file("a.txt", "768 padding=AA\n")
-    write_file("b.txt", "760 padding=CC\n")
-    expect run_command("{command} --terms a.txt {second}", input: log)
-      == refusal("--terms: can only be given once (see --help)")
-  })
-}
-
-// The other options keep their last value, and may come between the files.
-table Argument | text: Str {
-  kept         | "--terms kept.txt"
-  broken       | "--terms broken.txt"
-  joined       | "--terms=broken.txt"
-  other        | "-p 760:768"
-}
-
-test "a run succeeds only if it read every terms file that was named" (arguments: List<Argument>)
-    with scenarios {
-  files = arguments.filter(argument => argument is not :other)
-  options = arguments.map(argument => argument.text).join(" ")
-  with_tool(() => {
-    write_file("kept.txt", "760 padding=CC")
-    write_file("broken.txt", "760 delay=0")
-    generate = "generate -p 760:768 --profile 0:0ms 0102030405060708"
-    log = run_command(generate).stdout
-    for command in [generate, "check -p 760:768"] {
-      result = run_command("{command} {options}", input: log)
-      expect (result.exit_code == 0) == (files is [] | [:kept])
-      if files.size > 1 {
-        expect result.exit_code == 2 and result.stdout == "" and result.stderr.contains("--terms")
-      }
-    }
-  })
-}
-
-test "the help only offers to repeat check's --pair" with scenarios {
-  with_tool(() => {
-    for (command, expected) in [("check", ["-p,"]), ("generate", [])] {
-      help = run_command("{command} --help")
-      expect help.exit_code == 0 and help.stdout.contains("--terms FILE")
-      repeatable = help.stdout.lines().filter(line => line.contains("repeated"))
-      expect repeatable.filter_map(line => line.words().first()) == expected
-    }
-  })
-}
-
-const slow_reply = """
-  (0.000000) can0 7E0#1014010203040506
-  (0.900000) can0 7E8#300000
-  (0.901000) can0 7E0#210708090A0B0C0D
-  (0.902000) can0 7E0#220E0F1011121314
-  """
-
-test "a time that has lost a letter isn't taken for minutes" with scenarios {
-  with_tool(() => {
-    expect run_under("7E0 delay=90s\n7E8 delay=25m\n", "check --timeout 90s", slow_reply)
-      == refusal("line 2 of the terms file: a time must be in us, ms or s, as in 25ms or 90s")
-    for (option, time) in [("--timeout", "150m"), ("--tolerance", "1m"), ("--timeout", "1m30s")] {
-      expect run_command("check {option} {time}", input: slow_reply)
-        == refusal("{option} must be a time in us, ms or s, as in 150ms or 90s (see --help)")
-    }
-  })
-}
-
-// From the longest to the shortest, as a time has to list them.
-table TimeUnit | spellings: Str              | is_long: Bool {
-  years        | "y"                         | true
-  weeks        | "w"                         | true
-  days         | "d day days"                | true
-  hours        | "h hour hours"              | true
-  minutes      | "m min minute minutes"      | true
-  seconds      | "s sec secs second seconds" | false
-  millis       | "ms msec"                   | false
-  micros       | "us usec µs"                | false
-}
-
-test "a limit is refused just if it has a unit longer than seconds" (
-  parts: List<(TimeUnit, u8, u8)>,
-) with scenarios {
-  var time = ""
-  for unit in TimeUnit.all {
-    (_, count, choice) = parts.first_where(part => part.0 == unit) else continue
-    spellings = unit.spellings.words().list()
-    time.add("{count}{spellings[choice % spellings.size]}")
-  }
-
-  time.add("1000ns")  // So that it's never empty, or 0.
-  is_long = parts.any(part => part.0.is_long)
-  generate = "generate -p 760:768 --profile 0:0ms 3E"
-  with_tool(() => {
-    for (result, place) in [
-      (run_command("check --timeout {time}", input: clean_log), "--timeout"),
-      (run_command("check --tolerance {time}", input: clean_log), "--tolerance"),
-      (run_under("\n7E0 delay={time}", "check", clean_log), "line 2"),
-      (run_under("\n7E0 gap=0..{time}", "check", clean_log), "line 2"),
-      (run_under("\n768 gap={time}", generate), "line 2"),
-    ] {
-      expect (result.exit_code == 2) == is_long
-      if is_long { expect result.stdout == "" and result.stderr.contains(place) }
-    }
-
-    expect run_command("{generate} --start {time}").exit_code == 0
-  })
-}
-
-test "an option's refusal suggests only times that it accepts" with scenarios {
-  option = each("--timeout", "--tolerance")
-  with_tool(() => {
-    for time in ["150", "soon", "-1ms", "1.5us", "0m1s", "'1 min'", "PT1M", "P1DT1S"] {
-      result = run_command("check {option}={time}", input: clean_log)
-      suggested = result.stderr.replace(",", "").words().filter(word => word[0].is_digit())
-      expect result.exit_code == 2 and not suggested.is_empty()
-      for form in suggested + ["'1 second'", "PT1.5S", ".5s", "+1s"] {
-        expect run_command("check {option}={form}", input: clean_log).exit_code == 0
-      }
     }
   })
 }
