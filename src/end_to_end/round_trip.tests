@@ -1,39 +1,40 @@
 // What `check` makes of the logs that `generate` prints.
 import codec
 import sim
-import server/scenarios { run_command, write_file }
+import server/scenarios { CommandResult, run_command, write_file }
 import ../address { Pair }
 import ../candump
 import ../generator { FrameTime, Payload }
 import ../main { Demand, run_under, with_tool }
 import ../profile { Profile }
 
-test "check passes whatever generate prints" (payload: Payload, profile: Profile, pair: Pair)
-    with scenarios {
-  if pair.sender == pair.receiver { return }
-  with_tool(() => {
-    log = run_command("generate -p {pair} --profile {profile} -f -", input: payload)
-    result = run_command("check -p {pair}", input: log.stdout)
-    expect log.exit_code == 0 and result.exit_code == 0
-    expect result.stdout.contains(" {pair} delivered ")
-    expect result.stdout.contains("from line 1: {codec.hex(payload).upper_ascii()}\n")
-  })
+// Expects `check` to pass the generated log, and to deliver its payload.
+fn expect_delivery(log: CommandResult, check: Str, pair: Str, payload: Payload) {
+  result = run_command(check, input: log.stdout)
+  expect log.exit_code == 0 and result.exit_code == 0
+  expect result.stdout.contains(" {pair} delivered ")
+  expect result.stdout.contains("from line 1: {codec.hex(payload).upper_ascii()}\n")
 }
 
-test "check passes whatever generate prints on a rig's tick" (
+test "check passes whatever generate prints, at the usual times or on a rig's tick" (
   payload: Payload,
   profile: Profile,
+  pair: Pair,
   start: u32,
   frame_time: FrameTime,
 ) with scenarios {
+  generate = "generate --profile {profile} -f -"
   tick = sim.one_of([100, 1000, 2000, 10_000, 100_000])
   times = "--start {start}us --frame-time {frame_time}us --tick {tick}us"
   with_tool(() => {
-    log = run_command("generate -p 7E0:7E8 --profile {profile} {times} -f -", input: payload)
-    result = run_command("check", input: log.stdout)
-    expect log.exit_code == 0 and result.exit_code == 0
-    expect result.stdout.contains("from line 1: {codec.hex(payload).upper_ascii()}\n")
-    for line in log.stdout.lines() {
+    if pair.sender != pair.receiver {
+      plain = run_command("{generate} -p {pair}", input: payload)
+      expect_delivery(plain, "check -p {pair}", "{pair}", payload)
+    }
+
+    ticked = run_command("{generate} -p 7E0:7E8 {times}", input: payload)
+    expect_delivery(ticked, "check", "7E0:7E8", payload)
+    for line in ticked.stdout.lines() {
       expect candump.parse(line) is some(entry) and entry.time % tick == 0
     }
   })
