@@ -38,6 +38,25 @@ test "generate's options set the padding, the bus and the times" with scenarios 
   })
 }
 
+test "a wait lasts at least the frame time, which is also added to a gap" with scenarios {
+  stdout = """
+    (0.000000) can0 18DA28F1#100F414243444546
+    (0.001000) can0 18DAF128#310000AAAAAAAAAA
+    (0.002000) can0 18DAF128#3001F9AAAAAAAAAA
+    (0.003000) can0 18DA28F1#214748494A4B4C4D
+    (0.004000) can0 18DAF128#300005AAAAAAAAAA
+    (0.009000) can0 18DA28F1#224E4FAAAAAAAAAA
+
+    """
+
+  generate = "generate -p 18DA28F1:18DAF128 --profile wait:300us,1:900us,0:5ms"
+  with_tool(() => {
+    write_file("payload", "ABCDEFGHIJKLMNO")
+    expect run_command("{generate} --frame-time 1ms --padding aa -f payload")
+      == CommandResult { stdout }
+  })
+}
+
 test "generate prints nothing for a request that it can't meet" with scenarios {
   with_tool(() => {
     generate = "generate -p 760:768 --profile 1:5ms"

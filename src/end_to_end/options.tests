@@ -18,6 +18,18 @@ test "a terms file that can't be used is refused before any output" with scenari
   })
 }
 
+test "so is one that hides a line in a comment, or asks for no padding" with scenarios {
+  log = "(0.000) can0 7E0#023E005555555555\n"
+  generate = "generate -p 760:768 --profile 0:0ms --padding none 3E00"
+  lone_return = "a comment goes on after a carriage return; end lines with LF or CR LF"
+  with_tool(() => {
+    expect run_under("7E0 padding=55\r\n# brake unit\r7E8 waits=0\n", "check", log)
+      == refusal("line 2 of the terms file: {lone_return}")
+    expect run_under("760 padding=none\n", generate)
+      == refusal("line 1 of the terms file: padding takes two hex digits, as in padding=AA")
+  })
+}
+
 test "a second --terms is refused" with scenarios {
   log = """
     (0.000000) can0 760#1008010203040506

@@ -1,5 +1,5 @@
 // `check`: the exit code, and the named pairs that have to be heard for a log to pass.
-import server/scenarios { CommandResult, run_command }
+import server/scenarios { CommandResult, run_command, write_file }
 import ../main { clean_log, run_under, with_tool }
 
 test "check names the side at fault, and exits with 1" with scenarios {
@@ -22,6 +22,35 @@ test "check names the side at fault, and exits with 1" with scenarios {
 
   with_tool(() => {
     expect run_command("check --pair 768:760", input: log) == CommandResult { exit_code: 1, stdout }
+  })
+}
+
+test "faults on one bus don't touch the same pair's message on another" with scenarios {
+  log = """
+    (0.000) can0 18DA28F1#1014010203040506
+    (0.001) can1 18DA28F1#1008A1A2A3A4A5A6
+    (0.002) can1 18DAF128#300000
+    (0.003) can0 18DAF128#3000FA
+    (0.004) can0 18DA28F1#220E0F1011121314
+    (0.005) can1 18DA28F1#21A7A8CCCCCCCCCC
+    (0.200) can0 18DA28F1#210708090A0B0C0D
+    (0.201) can0 7DF#023E00
+    """
+
+  stdout = """
+    line 4 (0.003000) can0 18DA28F1:18DAF128 FAULT by receiver 18DAF128: asked for the reserved gap FA, which counts as 127ms
+    line 5 (0.004000) can0 18DA28F1:18DAF128 FAULT by sender 18DA28F1: sent piece 2 when piece 1 was due
+    line 5 (0.004000) can0 18DA28F1:18DAF128 abandoned the message from line 1 after 6 of 20 bytes
+    line 6 (0.005000) can1 18DA28F1:18DAF128 delivered 8 bytes from line 2: A1A2A3A4A5A6A7A8
+    messages: 1 delivered, 1 not delivered
+    faults: 1 by senders, 1 by receivers
+    frames: 7 checked, 1 of other identifiers
+
+    """
+
+  with_tool(() => {
+    write_file("bench.log", log)
+    expect run_command("check bench.log") == CommandResult { exit_code: 1, stdout }
   })
 }
 
@@ -133,5 +162,32 @@ test "a pair is the same either way round" with scenarios {
   with_tool(() => {
     result = run_command("check -p 7e9:7e1 -p 7E8:7E0 -p 7E1:7E9 -p 7E0:7E8", input: clean_log)
     expect result.stdout.ends_with("of other identifiers\npair 7E9:7E1 not checked: no frames\n")
+  })
+}
+
+test "a refusal, a cut-off message and a pair with only a remote frame are all reported"
+    with scenarios {
+  log = """
+    (0.000) can0 7E0#1014010203040506
+    (0.001) can0 7E8#320000
+    (0.100) can0 7E0#1014010203040506
+    (0.101) can0 7E8#300000
+    (0.102) can0 7E0#210708090A0B0C0D
+    (0.103) can0 7E1#R
+    """
+
+  stdout = """
+    line 2 (0.001000) can0 7E0:7E8 refused the message from line 1 after 6 of 20 bytes
+    end of log can0 7E0:7E8 cut off the message from line 3 after 13 of 20 bytes
+    messages: 0 delivered, 2 not delivered
+    faults: 0 by senders, 0 by receivers
+    frames: 5 checked, 0 of other identifiers
+    pair 7E9:7E1 not checked: no frames
+
+    """
+
+  with_tool(() => {
+    expect run_command("check -p 7e9:7e1 -p 7E0:7E8 -p 7E1:7E9", input: log)
+      == CommandResult { exit_code: 3, stdout }
   })
 }
