@@ -1,44 +1,10 @@
-import codec
-import ./frame
-
-const standard = Limits { timeout: 1_000_000, tolerance: 0 }
-
-// Each word is a frame in hex, on a line of its own and 1 ms after the one before, or a pause such
-// as +500, which adds that many microseconds.
-fn findings_of(script: Str, limits: Limits = standard) -> List<Finding> {
-  var channel = Channel(), findings = List<Finding>(), at = Stamp { line: 0, time: 0 }, now = 0
-  for word in script.words() {
-    if word.strip_prefix("+") is some(pause) {
-      now += pause.to_int() else panic("not a pause")
-      continue
-    }
-
-    now += 1000
-    data = bytes_of(word)
-    channel.settle(now - at.time, frame.is_reply(data), limits)
-    at = Stamp { line: at.line + 1, time: now }
-    decoded = frame.decode(data) catch defect {
-      findings += channel.advance(now, begins_message: false, limits)
-      findings += channel.observe_defect(defect)
-      continue
-    }
-
-    findings += channel.advance(now, decoded.begins_message(), limits)
-    findings += channel.observe(at, decoded, limits)
-  }
-
-  findings += channel.advance(now, begins_message: false, limits)
-  findings + channel.finish()
+import ./fixtures {
+  findings_in, first, go, go_one, go_two, observe_script, one, overflow, standard, three, two, wait,
 }
 
-fn bytes_of(hex: Str) -> List<u8> { codec.from_hex(hex) else panic("not hex") }
-
-// A message of the 22 bytes 1 to 22, whose last piece is padded.
-const first = "1016010203040506"
-const one = "210708090A0B0C0D"
-const two = "220E0F1011121314"
-const three = "231516AAAAAAAAAA"
-const go = "300000"
+fn findings_of(script: Str, limits: Limits = standard) -> List<Finding> {
+  findings_in(observe_script(script, limits))
+}
 
 fn whole(first_line: Size) -> Finding { :delivered(first_line, List.filled_by(22, i => u8(i + 1))) }
 
@@ -96,11 +62,6 @@ test "a malformed frame is a fault, and doesn't end the message" {
 test "a log may end in the middle of a message" {
   expect findings_of("{first} {go} {one}") == [:cut_off(after(13))]
 }
-
-const go_one = "300100"
-const go_two = "300200"
-const wait = "310000"
-const overflow = "320000"
 
 test "the block size may change with each reply" {
   expect findings_of("{first} {go_one} {one} {wait} {wait} {go_two} {two} {three}") == [whole(1)]

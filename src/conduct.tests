@@ -1,31 +1,17 @@
-import codec
-import ./address { CanId, Pairing }
-import ./bench { Bench }
-import ./candump { Entry }
+import ./candump
 import ./channel { Limits }
+import ./fixtures { bytes_of, first, go, observe_script, one, standard, three, two, wait }
 
-const standard = Limits { timeout: 1_000_000, tolerance: 0 }
-
-// Each word is a frame in hex, 1 ms after the one before, or a pause such as +500, which adds that
-// many microseconds. The term binds both sides. The result has a word for each frame: - if it isn't
+// The term binds both sides. The result has a word for each of the script's frames: - if it isn't
 // judged, ok if it keeps the term, and otherwise what's shown.
 fn rulings(term: Str, script: Str, limits: Limits = standard) -> Text {
-  var file = terms.Terms()
+  var file = terms.Terms(), words = List<Text>()
   terms.add_line(edit file, "7E0 {term}")
   rule = file.value_at(0)[0].rule
-  var checker = Bench(Pairing([]), limits), words = List<Text>(), time = 0
-  for word in script.words() {
-    if word.strip_prefix("+") is some(pause) {
-      time += pause.to_int() else panic("not a pause")
-      continue
-    }
-
-    time += 1000
-    data: Data = codec.from_hex(word) else panic("not hex")
-    id = CanId.standard(if frame.is_reply(data) { 0x7E8 } else { 0x7E0 })
-    entry = Entry { time, bus: "can0", id, content: :classic(data) }
-    seen = checker.observe(words.size + 1, entry) else panic("7E0 has a partner")
-    ruling = seen.conduct.map(conduct => conduct.judge(rule, data, limits.tolerance))
+  seen = observe_script(script, limits)
+  for index, hex in script.words().filter(word => not word.starts_with("+")) {
+    ruling =
+      seen[index].conduct.map(conduct => conduct.judge(rule, bytes_of(hex), limits.tolerance))
     words.push(match ruling else :unjudged {
       :unjudged => "-"
       :kept => "ok"
@@ -36,13 +22,6 @@ fn rulings(term: Str, script: Str, limits: Limits = standard) -> Text {
 
   words.join(" ")
 }
-
-const first = "1016010203040506"
-const one = "210708090A0B0C0D"
-const two = "220E0F1011121314"
-const three = "231516AAAAAAAAAA"
-const go = "300000"
-const wait = "310000"
 
 test "a reply has its delay and the tolerance, since the latest step" {
   (limits, pause) = each((standard, 4000), (Limits { ..standard, tolerance: 200 }, 4200))

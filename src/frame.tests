@@ -1,6 +1,4 @@
-import codec
-
-fn bytes_of(hex: Str) -> List<u8> { codec.from_hex(hex) else panic("not hex") }
+import ./fixtures { bytes_of }
 
 test "decodes each kind of frame" {
   expect decode(bytes_of("0322F190AAAAAAAA")) == :single([0x22, 0xF1, 0x90])
