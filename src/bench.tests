@@ -1,18 +1,13 @@
 import ./address { CanId }
 import ./finding { Side, blame }
+import ./fixtures { Sample, observe_all }
 import ./frame { Frame, Grant, TimedFrame }
 import ./generator { FrameTime, Generator }
 import ./profile { Profile }
 
 fn observe_log(log: Str) -> List<(Text, Finding)> {
-  var bench = Bench(Pairing([]), Limits { timeout: 1_000_000, tolerance: 0 })
-  var observations = List<Observation>()
-  for index, line in log.lines() {
-    entry = candump.parse(line) else continue
-    if bench.observe(index + 1, entry) is some(observation) { observations.push(observation) }
-  }
-
-  (observations + bench.finish()).flat_map(observation => {
+  entries = log.lines().map(line => candump.parse(line) else panic("not a frame"))
+  observe_all(entries).flat_map(observation => {
     route = "{observation.route.bus} {observation.route.pair}"
     observation.findings.map(found => (route, found))
   })
@@ -174,36 +169,21 @@ table Link  | bus: Str | sender: Str | receiver: Str {
   extended  | "can0"   | "18DA07E0"  | "18DAE007"
 }
 
-table Move    | is_reply: Bool | bytes: Str {
-  single      | false          | "013E"
-  short_first | false          | "1008010203040506"
-  long_first  | false          | "1014010203040506"
-  piece_one   | false          | "210708090A0B0C0D"
-  piece_two   | false          | "220E0F1011121314"
-  junk        | false          | "FF"
-  grant_one   | true           | "300100"
-  grant_all   | true           | "30007F"
-  wait        | true           | "310000"
-  overflow    | true           | "320000"
-  bad_reply   | true           | "330000"
-}
-
-test "a route's findings are the same with the others as alone" (steps: List<(Link, Move, u16)>) {
-  // Another identifier's frames fix the times that the log covers, and blank lines keep the
-  // numbers.
+test "a route's findings are the same with the others as alone" (steps: List<(Link, Sample, u16)>) {
   var lines = List<(Link, Text)>(), time = 0
-  for (link, move, pause) in steps {
+  for (link, sample, pause) in steps {
     time += Int(pause) * 10
-    id = if move.is_reply { link.receiver } else { link.sender }
-    lines.push((link, "({candump.format_time(time)}) {link.bus} {id}#{move.bytes}"))
+    id = if sample.is_reply { link.receiver } else { link.sender }
+    lines.push((link, "({candump.format_time(time)}) {link.bus} {id}#{sample.bytes}\n"))
   }
 
-  (opening, closing) = ("(0.0) can0 123#\n", "\n({candump.format_time(time)}) can0 123#")
-  together = observe_log(opening + lines.map(((_, line)) => line).join("\n") + closing)
+  // Another identifier's frames fix the times that the log covers, and keep the lines' numbers.
+  (opening, closing) = ("(0.0) can0 123#\n", "({candump.format_time(time)}) can0 123#")
+  together = observe_log(opening + lines.map(((_, line)) => line).join("") + closing)
   for link in Link.all {
-    own_lines = lines.map(((owner, line)) => if owner == link { line } else { "" })
+    own_lines = lines.map(((owner, line)) => if owner == link { line } else { opening })
     route = "{link.bus} {link.sender}:{link.receiver}"
-    expect observe_log(opening + own_lines.join("\n") + closing)
+    expect observe_log(opening + own_lines.join("") + closing)
       == together.filter(((name, _)) => name == route)
   }
 }

@@ -22,6 +22,24 @@ pub const go_two = "300200"
 pub const wait = "310000"
 pub const overflow = "320000"
 
+// Frames for a test to draw. Only a well-formed grant has a block size.
+pub table Sample | is_reply: Bool | bytes: Str         | block_size: Int? {
+  single         | false          | "013E"             | none
+  short_first    | false          | "1008010203040506" | none
+  long_first     | false          | "1014010203040506" | none
+  piece_one      | false          | "210708090A0B0C0D" | none
+  piece_two      | false          | "220E0F1011121314" | none
+  junk           | false          | "FF"               | none
+  grant_one      | true           | "300100"           | 1
+  padded_grant   | true           | "300105AAAAAAAAAA" | 1
+  grant_all      | true           | "30007F"           | 0
+  reserved_gap   | true           | "3000FA"           | 0
+  wait           | true           | "310000"           | none
+  overflow       | true           | "320000"           | none
+  short_grant    | true           | "3000"             | none
+  bad_reply      | true           | "330000"           | none
+}
+
 pub fn bytes_of(hex: Str) -> List<u8> { codec.from_hex(hex) else panic("not hex") }
 
 // A frame of the pair 7E0:7E8.

@@ -1,10 +1,9 @@
 // Rule 5, tried from each side. One side is a small ISO-TP stack that keeps the agreement, whatever
 // it hears. The other does anything at all. The stacks share no code with the checker.
-import ./address { CanId, Pairing }
-import ./bench { Bench }
 import ./candump { Entry }
 import ./channel { Limits }
 import ./finding { Side, blame }
+import ./fixtures { entry_from, findings_in, observe_all }
 import ./frame { Data }
 
 const timeout = 1_000_000
@@ -14,8 +13,7 @@ type Wire { now: Int = 0, entries: List<Entry> = [] }
 
 fn Wire.put(edit self, side: Side, data: Data) {
   @now += 1000
-  id = CanId.standard(if side == :sender { 0x7E0 } else { 0x7E8 })
-  @entries.push(Entry { time: @now, bus: "can0", id, content: :classic(data) })
+  @entries.push(entry_from(side, @now, data))
 }
 
 fn Wire.put_first(edit self, length: u8) { @put(:sender, [0x10, length, 0, 0, 0, 0, 0, 0]) }
@@ -25,15 +23,8 @@ fn Wire.put_piece(edit self, number: Int) {
 }
 
 fn Wire.blames(self, side: Side, gap_within_blocks: Bool) -> Bool {
-  var checker = Bench(Pairing([]), Limits { timeout, tolerance: 0, gap_within_blocks })
-  var observations = List<bench.Observation>()
-  for line, entry in @entries {
-    observations.push(checker.observe(line, entry) else continue)
-  }
-
-  (observations + checker.finish()).any(seen => {
-    seen.findings.any(found => found is :fault(fault) and blame(fault) == side)
-  })
+  findings = findings_in(observe_all(@entries, Limits { timeout, tolerance: 0, gap_within_blocks }))
+  findings.any(found => found is :fault(fault) and blame(fault) == side)
 }
 
 table Message | length: u8 | pieces: Int {

@@ -1,10 +1,8 @@
 // Generates a run of messages on one route, spoils any number of their frames, and expects exactly
 // the findings that those call for, with their lines and numbers.
-import ./address { CanId, Pairing }
-import ./bench { Bench }
-import ./channel { Limits }
 import ./candump { Entry }
 import ./finding { Fault, Finding, Progress, Side, Stamp }
+import ./fixtures { entry_from, findings_in, observe_all }
 import ./frame { Data, Frame, Grant, TimedFrame }
 import ./generator { Generator }
 import ./profile { Profile }
@@ -29,8 +27,7 @@ fn Log.stamp(self) -> Stamp {
 }
 
 fn Log.put(edit self, time: Int, side: Side, data: Data) {
-  id = CanId.standard(if side == :sender { 0x7E0 } else { 0x7E8 })
-  @entries.push(Entry { time, bus: "can0", id, content: :classic(data) })
+  @entries.push(entry_from(side, time, data))
 }
 
 fn Log.put_frame(edit self, timed: TimedFrame) {
@@ -132,14 +129,9 @@ fn Log.add(edit self, message: Message) {
 
 // Returns the findings, and those that were expected.
 fn check(messages: [Message]) -> (List<Finding>, List<Finding>) {
-  var log = Log {}, findings = List<Finding>()
+  var log = Log {}
   for message in messages { log.add(message) }
-  var checker = Bench(Pairing([]), Limits { timeout: 1_000_000, tolerance: 0 })
-  for index, entry in log.entries {
-    findings += (checker.observe(index + 1, entry) else panic("7E0 has a partner")).findings
-  }
-
-  (findings + checker.finish().flat_map(seen => seen.findings), log.expected)
+  (findings_in(observe_all(log.entries)), log.expected)
 }
 
 test "every fault in a run of messages is found, and no other" (messages: List<Message>) {

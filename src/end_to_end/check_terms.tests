@@ -1,6 +1,7 @@
 // `check --terms`: breaches, scores, and what terms leave alone.
 import server/scenarios { CommandResult, run_command }
 import ../candump
+import ../fixtures { Sample }
 import ../main { Demand, refusal, run_under, with_tool }
 
 test "a log that keeps its terms passes, and says how many frames were judged" with scenarios {
@@ -194,21 +195,6 @@ test "terms don't add a pair to those that are checked" with scenarios {
   })
 }
 
-// The last column says whether a frame breaks block=1..8, if that judges it.
-table Sent    | bytes: Str         | breaks_block: Bool? {
-  single      | "013E"             | none
-  short_first | "1008010203040506" | none
-  long_first  | "1014010203040506" | none
-  piece_one   | "210708090A0B0C0D" | none
-  piece_two   | "220E0F1011121314" | none
-  junk        | "FF"               | none
-  grant_one   | "300105AAAAAAAAAA" | false
-  grant_all   | "3000FA"           | true
-  wait        | "310000"           | none
-  overflow    | "320000"           | none
-  short_grant | "3000"             | none
-}
-
 type Bus = can0 | can1
 
 table Unit | id: Str {
@@ -216,7 +202,7 @@ table Unit | id: Str {
   brakes   | "7E8"
 }
 
-data Step { bus: Bus, unit: Unit, sent: Sent, pause: u16 }
+data Step { bus: Bus, unit: Unit, sent: Sample, pause: u16 }
 type Steps = List<Step> where not it.is_empty()
 
 fn log_of(steps: [Step]) -> Text {
@@ -264,7 +250,8 @@ test "each identifier has its own score and first breach on each bus" (steps: St
     if buses.is_empty() { scores.add("terms not checked for {unit.id}: no frames\n") }
     for bus in buses {
       rulings = steps.map(step => {
-        if step.unit == unit and step.bus == bus { step.sent.breaks_block } else { none }
+        breaks_block = step.sent.block_size.map(size => size is not 1..=8)
+        if step.unit == unit and step.bus == bus { breaks_block } else { none }
       })
 
       broken = rulings.count(ruling => ruling == true)
