@@ -3,6 +3,7 @@
 import codec
 import ./address { CanId }
 import ./frame { Data, Micros, frame_size }
+import ./syntax
 
 const micros_per_second = 1_000_000
 
@@ -19,9 +20,7 @@ pub table Problem | message: LogLine {
   layout          | "expected (SECONDS) BUS ID#DATA, as in (0.000250) can0 7E0#021003"
   bad_time        | "the time must be in seconds, as in (0.000250)"
   bad_bus         | "the name of the bus must be printable ASCII"
-  bad_id          | "the identifier must be 3 hex digits up to 7FF, or 8 up to 1FFFFFFF"
   bad_data        | "the data must be 0 to 8 bytes in hex"
-  lone_return     | "a comment goes on after a carriage return; end lines with LF or CR LF"
 }
 
 fn is_bus_name(name: [u8]) -> Bool { name.size > 0 and name.all(byte => byte is '!'..='~') }
@@ -29,14 +28,9 @@ fn is_bus_name(name: [u8]) -> Bool { name.size > 0 and name.all(byte => byte is 
 // Returns none for a line that can't be part of any message: a blank line, a comment, a remote
 // frame or an error frame.
 pub fn parse(line: [u8]) -> Entry? {
+  if syntax.is_comment(line) { return none }
   var words = line.words()
   first = try words.next()
-  if first.starts_with("#") {
-    // What follows a carriage return may be frames that were meant as lines of their own.
-    if line.trim().has('\r') { fail Problem.lone_return }
-    return none
-  }
-
   second = words.next() else fail Problem.layout
   third = words.next() else fail Problem.layout
 
@@ -50,7 +44,7 @@ pub fn parse(line: [u8]) -> Entry? {
   (id_digits, some(body)) = third.cut('#') else fail Problem.layout
   if is_error_frame(id_digits) { return none }
 
-  id = address.parse_id(id_digits) else fail Problem.bad_id
+  id = syntax.parse_id(id_digits)
   if body.starts_with("#") { return Entry { time, bus, id, content: :can_fd } }
 
   classic = without_raw_length(body)

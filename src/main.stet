@@ -14,6 +14,7 @@ import ./generator { FrameTime, Generator, Payload, Tick }
 import ./profile { Profile }
 import ./report { Tally, has_fault, has_loss }
 import ./short_time { ShortTime }
+import ./syntax
 import ./terms { Terms }
 
 // Checks and generates ISO-TP transfers over eight-byte CAN frames.
@@ -91,8 +92,14 @@ fn read_terms(file: TermsFile) -> Terms {
   io.reader(source.path()).each_line(line => {
     line_number += 1
     terms.add_line(edit listed, line)
-  }) catch terms.Problem(problem) {
-    fail Trouble { message: "line {line_number} of the terms file: {problem.message}" }
+  }) catch e {
+    message = match e {
+      syntax.Problem(problem) => problem.message
+      terms.Problem(problem) => problem.message
+      io.Error(reason) => fail reason
+    }
+
+    fail Trouble { message: "line {line_number} of the terms file: {message}" }
   }
 
   if listed.is_empty() { fail Trouble { message: "the terms file has no terms" } }
@@ -199,6 +206,7 @@ fn check_log(
     report.print_breaches(observation, audit.judge(entry, observation.conduct), write)
   }) catch e {
     message = match e {
+      syntax.Problem(problem) => problem.message
       candump.Problem(problem) => problem.message
       Unusable(problem) => problem.message
       io.Error(reason) => fail reason
@@ -252,10 +260,7 @@ fn read_payload(hex: [Text], file: cli.FileOrDash?) -> Payload {
 
 fn parse_padding(text: Str) -> u8? {
   if text == "none" { return none }
-  some([byte]) = codec.from_hex(text)
-    else fail Trouble { message: "--padding must be two hex digits, or none" }
-
-  byte
+  syntax.parse_byte(text) else fail Trouble { message: "--padding must be two hex digits, or none" }
 }
 
 // All that decides which frames are generated.

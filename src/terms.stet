@@ -1,10 +1,10 @@
 // What a car maker asks of each unit beyond ISO-TP, written as in 768 delay=25ms block=4..16.
 
-import codec
 import time
 import ./address { CanId }
 import ./frame { Micros }
 import ./short_time { has_only_short_units }
+import ./syntax
 
 // It includes both ends.
 pub data Range { low: Int, high: Int } where low <= high
@@ -29,7 +29,6 @@ pub fn padding_of(terms: Terms, id: CanId) -> u8? {
 
 pub table Problem | message: LogLine {
   layout          | "expected an identifier and its terms, as in 768 delay=25ms padding=AA"
-  bad_id          | "the identifier must be 3 hex digits up to 7FF, or 8 up to 1FFFFFFF"
   repeated_id     | "an earlier line has the same identifier"
   unknown_term    | "the terms are delay, waits, block, gap and padding"
   repeated_term   | "a term is given twice"
@@ -38,19 +37,13 @@ pub table Problem | message: LogLine {
   bad_number      | "waits and block take whole numbers, as in waits=2 or block=4..16"
   bad_byte        | "padding takes two hex digits, as in padding=AA"
   backward_range  | "a range must begin with its lower end"
-  lone_return     | "a comment goes on after a carriage return; end lines with LF or CR LF"
 }
 
 pub fn add_line(edit terms: Terms, line: [u8]) {
   words = line.words().list()
-  if words.is_empty() { return }
-  if words[0].starts_with("#") {
-    // What follows a carriage return may be terms that were meant as lines of their own.
-    if line.trim().has('\r') { fail Problem.lone_return }
-    return
-  }
+  if words.is_empty() or syntax.is_comment(line) { return }
 
-  id = address.parse_id(words[0]) else fail Problem.bad_id
+  id = syntax.parse_id(words[0])
   if words.size == 1 { fail Problem.layout }
   if terms.has(id) { fail Problem.repeated_id }
 
@@ -71,7 +64,7 @@ fn parse_term(written: Str) -> Term {
     "waits" => :waits(parse_number(value))
     "block" => :block(parse_range(value, parse_number))
     "gap" => :gap(parse_range(value, parse_time))
-    "padding" => :padding(parse_byte(value))
+    "padding" => :padding(syntax.parse_byte(value) else fail Problem.bad_byte)
     else => fail Problem.unknown_term
   }
 
@@ -94,8 +87,3 @@ fn parse_time(text: Str) -> Micros {
 }
 
 fn parse_number(text: Str) -> Int { text.parse_digits(10) else fail Problem.bad_number }
-
-fn parse_byte(text: Str) -> u8 {
-  some([byte]) = codec.from_hex(text) else fail Problem.bad_byte
-  byte
-}
