@@ -6,10 +6,9 @@ import ./agreement {
 }
 import ./assembly { Assembly }
 import ./conduct { Conduct, Delay }
+import ./excuses { Ending, Excuses }
 import ./finding { Fault, Finding, Progress, Stamp, blame }
-import ./frame {
-  Chunk, Defect, Frame, Micros, PieceNumber, Reply, TimedFrame, frame_size, longest_gap,
-}
+import ./frame { Chunk, Defect, Frame, Micros, PieceNumber, Reply, TimedFrame, frame_size }
 import ./judgment { Message, Scene, Watch, lists }
 import ./pacing { Pacing }
 
@@ -81,25 +80,14 @@ pub type Stage =
   | unseen
   | idle
   | receiving(Unfinished)
-  // A message has gone wrong. Replies to it may still arrive, and aren't a new fault.
-  | draining
 
-pub type Channel {
-  pub readonly stage: Stage = :unseen,
-  // Since when a reply that the sender didn't wait for has been owed. A wait only puts it off.
-  pub readonly unanswered: Micros? = none,
-  // A piece with no message may be the rest of one that isn't being followed, or of a run of stray
-  // pieces, and isn't a new fault.
-  excuses_piece: Bool = true,
-  // The latest message was abandoned, or none has begun, so its sender may still await a grant.
-  may_resume: Bool = true,
-}
+pub type Channel { pub readonly stage: Stage = :unseen, excuses: Excuses = Excuses() }
+  claim if @stage is :unseen { @excuses.covers_piece and @excuses.covers_reply }
 
 pub spec fn Channel.watch(self) -> Watch {
   scene: Scene = match @stage {
     :unseen => :unseen
-    :idle => :idle
-    :draining => :draining
+    :idle => if @excuses.covers_reply { :draining } else { :idle }
     :receiving(transfer) => :open(Message {
       first_line: transfer.first_line,
       last_step: transfer.last_step,
@@ -110,18 +98,19 @@ pub spec fn Channel.watch(self) -> Watch {
     })
   }
 
-  Watch { scene, unanswered: @unanswered, excuses_piece: @excuses_piece, may_resume: @may_resume }
+  is_between_messages = @stage is not :receiving(_)
+  Watch {
+    scene,
+    unanswered: @excuses.unanswered,
+    excuses_piece: is_between_messages and @excuses.covers_piece,
+    may_resume: is_between_messages and @excuses.may_resume,
+  }
 }
 
 pub fn Channel.new() -> Channel {
   claim result.watch() == Watch {}
 
   Channel {}
-}
-
-// Whether a reply to an earlier message may still be on its way.
-fn Channel.expects_old_reply(self, now: Micros, limits: Limits) -> Bool {
-  @unanswered is some(since) and now - since <= limits.timeout
 }
 
 spec fn assembly_of(channel: Channel) -> Assembly? {
@@ -176,17 +165,14 @@ spec fn takes_piece(
   }
 }
 
-// Ends the excuses for the rest of a message that isn't being followed, if the next frame comes too
-// late to be part of it. That message's grant may not have been seen, so a sender has the longest
-// gap on top of the timeout, and a late reply takes none of that away. Call this before each frame,
-// and before its `advance`.
+// Ends the excuses that the quiet before a frame has outlasted. Call this before each frame, and
+// before its `advance`.
 pub fn Channel.settle(edit self, quiet: Micros, is_reply: Bool, limits: Limits) {
   claim adds_nothing(old self, self, [])
   claim @watch() == (old self).watch().after_quiet(quiet, is_reply, limits.timeout)
 
-  gap = if is_reply { 0 } else { longest_gap }
-  if @stage is :unseen | :draining and quiet - gap > limits.timeout { @stage = :idle }
-  if quiet - longest_gap > limits.timeout { @excuses_piece = false }
+  @excuses.fall_quiet(quiet, is_reply, limits.timeout)
+  if @stage is :unseen and not @excuses.covers_reply { @stage = :idle }
 }
 
 // Abandons the message under way if its time has run out. Call this before each frame, saying
@@ -206,10 +192,10 @@ pub inline fn Channel.advance(
 
   :receiving(transfer) = @stage else return []
   if not transfer.is_stalled(now, begins_message, limits) { return [] }
-  @unanswered = none  // It's too late for any reply that was owed.
+  @excuses.give_up_on_reply()
   progress = transfer.progress()
   if transfer.stall_fault() is some(fault) { return @abandon(progress, fault) }
-  @stop_following()
+  @end_message(:abandoned)
   [:abandoned(progress)]
 }
 
@@ -276,25 +262,24 @@ pub fn Channel.observe(edit self, at: Stamp, frame: Frame, limits: Limits) -> Li
     if found is :fault(fault) { (blame(fault) == :receiver) == (frame is :reply(_)) }
   }
 
-  expects_old_reply = @expects_old_reply(at.time, limits)
   if frame is :reply(reply) {
-    @unanswered = if reply is :wait and expects_old_reply { at.time } else { none }
-    if reply is :proceed(_) and @may_resume { @excuses_piece = true }
+    @excuses.hear_reply(reply, at.time, limits.timeout)
   } else if @stage is :receiving(transfer) and transfer.may_owe_reply() {
-    @unanswered = at.time
+    @excuses.owe_reply(at.time)
   }
 
+  // A frame leaves the channel idle, unless it begins a message or the one under way is put back.
+  before = replace(edit @stage, :idle)
   match frame {
     :single(payload) => {
-      findings = @interrupt()
-      @may_resume = false
-      findings + [Finding.delivered(at.line, payload)]
+      @end_message(if before is :receiving(_) { :interrupted } else { :in_step })
+      before.interruption() + [Finding.delivered(at.line, payload)]
     }
     :first(length, bytes) => {
-      // A reply to the interrupted message may already be on its way.
-      is_out_of_step = @stage is :receiving(_) or expects_old_reply
-      findings = @interrupt()
-      (@excuses_piece, @may_resume) = (false, false)
+      // A reply to an earlier message may already be on its way.
+      is_out_of_step =
+        before is :receiving(_) or @excuses.expects_old_reply(at.time, limits.timeout)
+
       @stage = :receiving(Transfer {
         first_line: at.line,
         last_step: at,
@@ -303,25 +288,20 @@ pub fn Channel.observe(edit self, at: Stamp, frame: Frame, limits: Limits) -> Li
         frames: proof_only([TimedFrame { time: at.time, frame }]),
       })
 
-      findings
+      before.interruption()
     }
-    :piece(number, bytes) => match replace(edit @stage, :draining) {
+    :piece(number, bytes) => match take before {
       :unseen => [:missed_start]
-      :idle | :draining if @excuses_piece => []
-      :idle | :draining => {
-        @excuses_piece = true
-        [:fault(:stray_piece)]
+      :idle => {
+        is_excused = @excuses.covers_piece
+        @excuses.suspect_message()
+        if is_excused { [] } else { [:fault(:stray_piece)] }
       }
       :receiving(transfer) => @add_piece(transfer, at, number, bytes, limits)
     }
-    :reply(reply) => match replace(edit @stage, :draining) {
+    :reply(reply) => match take before {
       :unseen => [:missed_start]
-      :idle if expects_old_reply => []
-      :idle => {
-        @stage = :idle
-        [:fault(:stray_reply)]
-      }
-      :draining => []
+      :idle => if @excuses.covers_reply { [] } else { [:fault(:stray_reply)] }
       :receiving(transfer) => @add_reply(transfer, at, reply)
     }
   }
@@ -343,8 +323,8 @@ pub fn Channel.observe_defect(edit self, defect: Defect) -> List<Finding> {
 
     if not defect.is_reply { transfer.is_out_of_step = true }
   } else if not defect.is_reply {
-    @stage = :draining
-    @excuses_piece = true
+    @stage = :idle
+    @excuses.suspect_message()
   }
 
   [:fault(fault)]
@@ -356,23 +336,20 @@ pub fn Channel.finish(self) -> List<Finding> {
   if @stage is :receiving(transfer) { [:cut_off(transfer.progress())] } else { [] }
 }
 
-// Makes way for a new message.
-fn Channel.interrupt(edit self) -> List<Finding> {
-  if @stage is :receiving(transfer) { return @abandon(transfer.progress(), :interrupted) }
-  @stage = :idle
-  @excuses_piece = false
-  []
+// What a new message shows of the one that was under way.
+fn Stage.interruption(self) -> List<Finding> {
+  :receiving(transfer) = self else return []
+  [:fault(:interrupted), :abandoned(transfer.progress())]
 }
 
 fn Channel.abandon(edit self, progress: Progress, fault: Fault) -> List<Finding> {
-  @stop_following()
+  @end_message(:abandoned)
   [:fault(fault), :abandoned(progress)]
 }
 
-// Neither side need know that the message has been abandoned, so both may go on with it.
-fn Channel.stop_following(edit self) {
-  @stage = :draining
-  (@excuses_piece, @may_resume) = (true, true)
+fn Channel.end_message(edit self, ending: Ending) {
+  @stage = :idle
+  @excuses.end_message(ending)
 }
 
 // A piece that comes too early is a fault, but its bytes still belong to the message.
@@ -408,7 +385,7 @@ fn Channel.add_piece(
     proof_only(transfer.frames + [TimedFrame { time: at.time, frame: :piece(number, bytes) }])
 
   if transfer.assembly.is_complete() {
-    @stage = if transfer.is_out_of_step { :draining } else { :idle }
+    @end_message(if transfer.is_out_of_step { :delivered_out_of_step } else { :in_step })
     findings.push(:delivered(transfer.first_line, transfer.assembly.into_payload()))
   } else {
     @stage = :receiving(transfer)
@@ -454,7 +431,6 @@ fn Channel.refuse(edit self, transfer: Transfer) -> List<Finding> {
     return @abandon(transfer.progress(), :late_refusal)
   }
 
-  @stage = if transfer.is_out_of_step { :draining } else { :idle }
-  @excuses_piece = transfer.is_out_of_step
+  @end_message(if transfer.is_out_of_step { :refused_out_of_step } else { :in_step })
   [:refused(transfer.progress())]
 }
