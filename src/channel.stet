@@ -87,7 +87,7 @@ pub type Channel { pub readonly stage: Stage = :unseen, excuses: Excuses = Excus
 pub spec fn Channel.watch(self) -> Watch {
   scene: Scene = match @stage {
     :unseen => :unseen
-    :idle => if @excuses.covers_reply { :draining } else { :idle }
+    :idle => :idle
     :receiving(transfer) => :open(Message {
       first_line: transfer.first_line,
       last_step: transfer.last_step,
@@ -101,9 +101,10 @@ pub spec fn Channel.watch(self) -> Watch {
   is_between_messages = @stage is not :receiving(_)
   Watch {
     scene,
-    unanswered: @excuses.unanswered,
     excuses_piece: is_between_messages and @excuses.covers_piece,
+    excuses_reply: is_between_messages and @excuses.covers_reply,
     may_resume: is_between_messages and @excuses.may_resume,
+    unanswered: @excuses.unanswered,
   }
 }
 

@@ -27,10 +27,10 @@ spec fn Watch.blames(self, side: Side, from: Int, at: Stamp, data: Data, limits:
 
 // Nothing that has gone before lets either side off.
 spec fn Watch.excuses_nobody(self) -> Bool {
-  @unanswered is none and not @excuses_piece and not @may_resume and match @scene {
+  @unanswered is none and not (@excuses_piece or @excuses_reply or @may_resume) and match @scene {
     :idle => true
     :open(message) => not (message.is_out_of_step or message.has_run_ahead or message.was_hurried)
-    :unseen | :draining => false
+    :unseen => false
   }
 }
 
@@ -246,8 +246,8 @@ pub proof fn a_late_start_blames_nobody(log: Log, whole: Log) {
 // one.
 spec fn Watch.trails(self, full: Watch) -> Bool {
   @unanswered is none and match @scene {
-    :unseen | :draining => @excuses_piece
-    :idle => full.scene is not :open(_)
+    :unseen => @excuses_piece and @excuses_reply
+    :idle => if @excuses_reply { @excuses_piece } else { full.scene is not :open(_) }
     :open(_) => @scene == full.scene
   }
 }
@@ -371,7 +371,7 @@ proof fn a_delivery_leaves_no_excuse(log: Log) {
   decreases log.frames.size
 
   spec watch = log.watch()
-  claim if log.sender_has_finished() { watch.scene is :idle | :draining }
+  claim if log.sender_has_finished() { watch.scene is :idle }
   claim if log.sender_has_finished() or watch.scene is :open(_) {
     not watch.excuses_piece and not watch.may_resume
   }

@@ -14,15 +14,20 @@ import ./finding { Fault, Finding, Progress, Side, Stamp, blame }
 import ./frame { Data, Defect, Frame, TimedFrame, decode, listed_gap, required_gap }
 import ./terms { Rule }
 
-// What someone who watches one direction of a pair has to remember.
+// What someone who watches one direction of a pair has to remember. The Bools are all false while a
+// message is open.
 pub spec data Watch {
   scene: Scene = :unseen,
-  unanswered: Int? = none,
-  excuses_piece: Bool = true,
+  excuses_piece: Bool = true,  // A piece with no message under way would be nobody's fault.
+  excuses_reply: Bool = true,  // Nor would a reply.
+  // The latest message was abandoned, or none has begun, so a grant would excuse a piece again.
   may_resume: Bool = true,
+  // Since when a reply that the sender didn't wait for has been owed.
+  unanswered: Int? = none,
 }
 
-pub spec type Scene = unseen | idle | draining | open(Message)
+// It's `unseen` for as long as a piece or a reply would show that the log missed a message's start.
+pub spec type Scene = unseen | idle | open(Message)
 
 pub spec data Message {
   first_line: Int,
@@ -53,6 +58,21 @@ spec fn Message.is_abandoned_by(self, frame: Frame) -> Bool {
     :piece(number, bytes) => not @fits(number, bytes)
     :reply(reply) => reply is :overflow and @heeds_replies() and not @may_be_refused()
   }
+}
+
+spec fn Message.is_refused_by(self, frame: Frame) -> Bool {
+  frame is :reply(:overflow) and @heeds_replies() and @may_be_refused()
+}
+
+spec fn Message.is_ended_by(self, frame: Frame) -> Bool {
+  @is_abandoned_by(frame)
+    or @is_refused_by(frame)
+    or (frame is :piece(_, _) and bytes_missing(@frames) <= 7)
+}
+
+// Whether the frame is a piece that has no permission.
+spec fn Message.is_outrun_by(self, frame: Frame) -> Bool {
+  frame is :piece(_, _) and not has_room(@frames)
 }
 
 spec fn Message.may_owe_reply(self) -> Bool {
@@ -125,10 +145,11 @@ pub spec fn Watch.frame_shows(
 
   match @scene {
     :unseen => found is :missed_start and frame is :piece(_, _) | :reply(_)
-    :idle | :draining => match found {
+    :idle => match found {
       :fault(:stray_piece) => frame is :piece(_, _) and not @excuses_piece
-      :fault(:stray_reply) =>
-        frame is :reply(_) and @scene is :idle and not @expects_old_reply(at.time, limits.timeout)
+      :fault(:stray_reply) => frame is :reply(_)
+        and not @excuses_reply
+        and not @expects_old_reply(at.time, limits.timeout)
       else => false
     }
     :open(message) => match found {
@@ -139,10 +160,7 @@ pub spec fn Watch.frame_shows(
         and first_line == message.first_line
         and payload == carried(message.frames) + bytes.first_items(bytes_missing(message.frames))
       :abandoned(progress) => message.has_reached(progress) and message.is_abandoned_by(frame)
-      :refused(progress) => message.has_reached(progress)
-        and frame is :reply(:overflow)
-        and message.heeds_replies()
-        and message.may_be_refused()
+      :refused(progress) => message.has_reached(progress) and message.is_refused_by(frame)
       :cut_off(_) | :missed_start => false
     }
   }
@@ -208,86 +226,109 @@ spec fn Watch.just_before(self, from: Int, now: Int, data: Data, limits: Limits)
 pub spec fn Watch.after_quiet(self, quiet: Int, is_reply: Bool, timeout: Int) -> Watch {
   patience = if is_reply { timeout } else { timeout + 127_000 }
   scene: Scene = if @scene is not :open(_) and quiet > patience { :idle } else { @scene }
-  Watch { ..self, scene, excuses_piece: @excuses_piece and quiet <= timeout + 127_000 }
+  Watch {
+    ..self,
+    scene,
+    excuses_piece: @excuses_piece and quiet <= timeout + 127_000,
+    excuses_reply: @excuses_reply and quiet <= patience,
+  }
 }
 
 pub spec fn Watch.after_silence(self, now: Int, starts_again: Bool, limits: Limits) -> Watch {
   if @scene is :open(message) and has_timed_out(message.frames, now, starts_again, limits) {
-    Watch { scene: :draining, unanswered: none, excuses_piece: true, may_resume: true }
+    Watch { ..@after_abandoning(), unanswered: none }
   } else {
     self
   }
 }
 
-pub spec fn Watch.after_frame(self, at: Stamp, frame: Frame, limits: Limits) -> Watch {
-  expects_old_reply = @expects_old_reply(at.time, limits.timeout)
-  scene: Scene = match (@scene, frame) {
-    (_, :first(_, _)) => :open(Message {
-      first_line: at.line,
-      last_step: at,
-      frames: [TimedFrame { time: at.time, frame }],
-      is_out_of_step: @scene is :open(_) or expects_old_reply,
-      has_run_ahead: false,
-      was_hurried: false,
-    })
-    (:open(message), _) => message.after(at, frame, limits)
-    (_, :single(_)) => :idle
-    (:idle, :reply(_)) if not expects_old_reply => :idle
-    else => :draining
-  }
-
-  abandons = @scene is :open(message) and message.is_abandoned_by(frame)
-  excuses_piece = match (@scene, frame) {
-    (_, :first(_, _)) => false
-    _ if abandons => true
-    (_, :single(_)) => false
-    (_, :reply(:proceed(_))) => @excuses_piece or @may_resume
-    (:open(_), :reply(:overflow)) if scene is not :open(_) => scene is :draining
-    (:idle | :draining, :piece(_, _)) => true
-    else => @excuses_piece
-  }
-
-  may_resume = frame is not (:single(_) | :first(_, _)) and (abandons or @may_resume)
-  next = Watch { ..self, scene, excuses_piece, may_resume }
-  if frame is :reply(:wait) and expects_old_reply { return Watch { ..next, unanswered: at.time } }
-  if frame is :reply(_) { return Watch { ..next, unanswered: none } }
-  if @scene is :open(open) and open.may_owe_reply() { return Watch { ..next, unanswered: at.time } }
-  next
-}
-
-spec fn Message.after(self, at: Stamp, frame: Frame, limits: Limits) -> Scene {
-  runs_ahead = frame is :piece(_, _) and not has_room(@frames)
-  longer = Message {
-    first_line: @first_line,
-    last_step: at,
-    frames: @frames + [TimedFrame { time: at.time, frame }],
-    is_out_of_step: @is_out_of_step or runs_ahead,
-    has_run_ahead: @has_run_ahead or runs_ahead,
-    was_hurried: frame is :piece(_, _) and (@was_hurried or is_too_soon(@frames, at.time, limits)),
-  }
-
-  ended: Scene = if longer.is_out_of_step { :draining } else { :idle }
-  match frame {
-    :piece(number, bytes) if @fits(number, bytes) => {
-      if bytes_missing(@frames) > 7 { :open(longer) } else { ended }
-    }
-    :reply(_) if not @heeds_replies() => :open(self)
-    :reply(:proceed(_) | :wait) => :open(longer)
-    :reply(:overflow) if @may_be_refused() => ended
-    else => :draining
-  }
+spec fn Watch.after_abandoning(self) -> Watch {
+  Watch { ..self, scene: :idle, excuses_piece: true, excuses_reply: true, may_resume: true }
 }
 
 pub spec fn Watch.after_defect(self, defect: Defect) -> Watch {
   match @scene {
-    :open(message) if defect is :unknown_status and not has_room(message.frames) => Watch {
-      ..self,
-      scene: :draining,
-      excuses_piece: true,
-      may_resume: true,
-    }
+    :open(message) if defect is :unknown_status and not has_room(message.frames) =>
+      @after_abandoning()
     _ if defect.is_reply => self
     :open(message) => Watch { ..self, scene: :open(Message { ..message, is_out_of_step: true }) }
-    else => Watch { ..self, scene: :draining, excuses_piece: true }
+    else => Watch { ..self, scene: :idle, excuses_piece: true, excuses_reply: true }
   }
+}
+
+pub spec fn Watch.after_frame(self, at: Stamp, frame: Frame, limits: Limits) -> Watch {
+  Watch {
+    scene: @scene_after(at, frame, limits),
+    excuses_piece: @excuses_piece_after(frame),
+    excuses_reply: @excuses_reply_after(at.time, frame, limits.timeout),
+    may_resume: @may_resume_after(frame),
+    unanswered: @unanswered_after(at.time, frame, limits.timeout),
+  }
+}
+
+spec fn Watch.scene_after(self, at: Stamp, frame: Frame, limits: Limits) -> Scene {
+  match (@scene, frame) {
+    (_, :first(_, _)) => :open(Message {
+      first_line: at.line,
+      last_step: at,
+      frames: [TimedFrame { time: at.time, frame }],
+      is_out_of_step: @scene is :open(_) or @expects_old_reply(at.time, limits.timeout),
+      has_run_ahead: false,
+      was_hurried: false,
+    })
+    (:open(message), _) => message.after(at, frame, limits)
+    else => :idle
+  }
+}
+
+spec fn Watch.excuses_piece_after(self, frame: Frame) -> Bool {
+  match (@scene, frame) {
+    (_, :first(_, _)) => false
+    (:open(message), _) =>
+      message.is_abandoned_by(frame) or (message.is_refused_by(frame) and message.is_out_of_step)
+    (_, :single(_)) => false
+    (_, :piece(_, _)) => true
+    (_, :reply(reply)) => @excuses_piece or (reply is :proceed(_) and @may_resume)
+  }
+}
+
+spec fn Watch.excuses_reply_after(self, now: Int, frame: Frame, timeout: Int) -> Bool {
+  match (@scene, frame) {
+    (_, :first(_, _)) => false
+    (:open(message), _) => message.is_abandoned_by(frame)
+      or (message.is_ended_by(frame) and (message.is_out_of_step or message.is_outrun_by(frame)))
+    (_, :single(_)) => false
+    (_, :piece(_, _)) => true
+    (_, :reply(_)) => @excuses_reply or @expects_old_reply(now, timeout)
+  }
+}
+
+spec fn Watch.may_resume_after(self, frame: Frame) -> Bool {
+  match (@scene, frame) {
+    (_, :single(_) | :first(_, _)) => false
+    (:open(message), _) => message.is_abandoned_by(frame)
+    else => @may_resume
+  }
+}
+
+spec fn Watch.unanswered_after(self, now: Int, frame: Frame, timeout: Int) -> Int? {
+  match (@scene, frame) {
+    (_, :reply(:wait)) if @expects_old_reply(now, timeout) => now
+    (_, :reply(_)) => none
+    (:open(message), _) if message.may_owe_reply() => now
+    else => @unanswered
+  }
+}
+
+spec fn Message.after(self, at: Stamp, frame: Frame, limits: Limits) -> Scene {
+  if @is_ended_by(frame) { return :idle }
+  if frame is :reply(_) and not @heeds_replies() { return :open(self) }
+  :open(Message {
+    first_line: @first_line,
+    last_step: at,
+    frames: @frames + [TimedFrame { time: at.time, frame }],
+    is_out_of_step: @is_out_of_step or @is_outrun_by(frame),
+    has_run_ahead: @has_run_ahead or @is_outrun_by(frame),
+    was_hurried: frame is :piece(_, _) and (@was_hurried or is_too_soon(@frames, at.time, limits)),
+  })
 }
