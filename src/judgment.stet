@@ -1,7 +1,7 @@
 // What the checker has to find, as its claims state it: the agreement, and the excuses that
 // NOTES.md gives. None of this is compiled, and it uses none of the code that it judges.
 // It does call `decode`, which has claims of its own.
-part compliance, fairness
+part compliance, fairness, gap_within_blocks, history, recovery
 
 import ./agreement {
   allows, announced, bytes_missing, carried, due_number, has_room, has_timed_out, is_overdue,
@@ -84,6 +84,33 @@ spec fn Watch.expects_old_reply(self, now: Int, timeout: Int) -> Bool {
   @unanswered is some(since) and now <= since + timeout
 }
 
+// The frames of the message under way, if there is one.
+spec fn Watch.frames(self) -> [TimedFrame] {
+  if @scene is :open(message) { message.frames } else { [] }
+}
+
+// Nothing that has gone before lets either side off.
+spec fn Watch.excuses_nobody(self) -> Bool {
+  @unanswered is none and not (@excuses_piece or @excuses_reply or @may_resume) and match @scene {
+    :idle => true
+    :open(message) => not (message.is_out_of_step or message.has_run_ahead or message.was_hurried)
+    :unseen => false
+  }
+}
+
+spec fn has_turn(side: Side, frames: [TimedFrame]) -> Bool { (side is :sender) == has_room(frames) }
+
+spec fn is_from(side: Side, data: Data) -> Bool {
+  (side is :receiver) == (data is [0x30..=0x3F, ..])
+}
+
+spec fn is_allowed(frames: [TimedFrame], at: Stamp, data: Data, limits: Limits) -> Bool {
+  frame = decode(data) catch _ { return false }
+  allows(frames, TimedFrame { time: at.time, frame }, limits)
+}
+
+spec fn is_piece(data: Data) -> Bool { data is [0x20..=0x2F, ..] }
+
 // Whether the bytes are a single or a first frame.
 spec fn is_new_message(data: Data) -> Bool {
   frame = decode(data) catch _ { return false }
@@ -93,6 +120,12 @@ spec fn is_new_message(data: Data) -> Bool {
 // A finding is listed once if it's shown, and otherwise not at all.
 pub spec fn lists(findings: [Finding], found: Finding, is_shown: Bool) -> Bool {
   findings.count_of(found) == if is_shown { 1 } else { 0 }
+}
+
+spec fn Watch.blames(self, side: Side, from: Int, at: Stamp, data: Data, limits: Limits) -> Bool {
+  any fault: Fault {
+    @shows(from, at, data, limits, :fault(fault)) and blame(fault) == side
+  }
 }
 
 // Each `shows` function says just when something is a finding.
