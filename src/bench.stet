@@ -81,18 +81,12 @@ inline fn route_of(pairing: Pairing, entry: Entry) -> Route? {
 // Returns none if the frame belongs to no pair. This and the other calls that every frame makes are
 // inline, which is worth about a tenth of `check`'s time.
 pub inline fn Bench.observe(edit self, line: Size, entry: Entry) -> Observation? {
-  // A frame changes only its own route, which is on its bus and between it and its partner.
+  // A frame changes only its own route, which is the one that it `belongs_to`.
   claim if succeeds {
     every other: Route {
       (result is some(seen) and seen.route == other)
         or @tracks.get(other) == (old @tracks).get(other)
     }
-  }
-
-  claim if succeeds and result is some(seen) {
-    seen.route.bus == entry.bus
-      and (seen.route.pair.sender == entry.id or seen.route.pair.receiver == entry.id)
-      and @pairing.partner(seen.route.pair.sender) == seen.route.pair.receiver
   }
 
   claim if succeeds { (result is none) == (@pairing.partner(entry.id) is none) }

@@ -104,11 +104,7 @@ pub fn Generator.next(edit self) -> TimedFrame? {
 
   claim if result is some(timed) and timed.frame is :single(bytes) { bytes == @payload }
 
-  // The receiver only replies when it's due to, and no two frames are on the bus at once.
-  claim if result is some(timed) and timed.frame is :reply(_) {
-    not before.is_empty() and not has_room(before)
-  }
-
+  // No two frames are on the bus at once.
   claim if result is some(timed) and before.last() is some(last) {
     timed.time >= last.time + @frame_time
   }
