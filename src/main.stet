@@ -7,78 +7,14 @@ import system
 import ./address { CanId, Pair, Pairing }
 import ./audit { Audit }
 import ./bench { Bench, Observation, Unusable }
-import ./candump { BusName, Entry }
+import ./candump { Entry }
 import ./channel { Limits }
+import ./command_line { CheckOptions, Command, GenerateOptions, report_usage }
 import ./frame { Data, Micros, max_length, standard_timeout }
-import ./generator { FrameTime, Generator, Payload, Tick }
-import ./profile { Profile }
+import ./generator { Generator, Payload }
 import ./report { Tally, has_fault, has_loss }
-import ./short_time { ShortTime }
 import ./syntax
 import ./terms { Terms }
-
-// Checks and generates ISO-TP transfers over eight-byte CAN frames.
-type Command =
-  // check a bench log
-  | check(log: cli.FileOrDash?, CheckOptions)
-  // print a correct log for a payload
-  | generate(hex: List<Text>, GenerateOptions)
-
-data CheckOptions {
-  pairs: List<Pair>,  // two identifiers that talk, as in 760:768, in place of the standard pairs
-  // how long either side may keep the other waiting
-  timeout: Timeout = ShortTime { duration: standard_timeout * 1us },
-  // let a gap or a retry be this early, or a delay this late, as in 100us
-  tolerance: Tolerance = ShortTime { duration: 0s },
-  gap_within_blocks: Bool,  // let the first piece of each block come with no gap
-  terms: TermsFile,         // hold each identifier to its terms in this file
-}
-
-// It's a List because std/cli would keep only the last of a repeated option.
-type TermsFile = List<cli.File> where it.size <= 1, "can only be given once"
-
-type Timeout = ShortTime where it.duration > 0s, "must be more than 0"
-type Tolerance = ShortTime where it.duration >= 0s, "can't be negative"
-
-data GenerateOptions {
-  pair: Pair,  // the sender's identifier and the receiver's, as in 760:768
-  // the receiver's answers, of which the last repeats, as in 8:5ms,wait:100ms,2:500us
-  profile: Profile,
-  file: cli.FileOrDash?,  // take the payload's raw bytes from this file, in place of HEX
-  padding: Text = "CC",  // the byte that fills a frame, in hex, or none
-  bus: BusName = "can0",  // the name of the bus
-  start: Start = 0s,  // the time of the first frame
-  frame_time: FrameDuration = 500us,  // how long a frame takes on the bus
-  tick: TickDuration = 1us,  // put each frame off to a multiple of this, a replay rig's tick
-  terms: TermsFile,  // pad as this file's terms say, and print nothing if one would be broken
-}
-
-type Start = Duration where it >= 0s, "can't be negative"
-
-type FrameDuration = Duration
-  where FrameTime.of(it.micros()) is not none, "must be from 1us to 873ms"
-
-type TickDuration = Duration
-  where Tick.of(it.micros()) is not none,
-    "must be from 1us to 100ms, and go into 1s a whole number of times"
-
-Command is cli.Cli
-
-CheckOptions is cli.Cli {
-  pairs as "-p --pair ID:ID",
-  timeout as "--timeout TIME",
-  tolerance as "--tolerance TIME",
-  terms as "--terms FILE"
-}
-
-GenerateOptions is cli.Cli {
-  pair as "-p --pair ID:ID",
-  profile as "--profile ANSWERS",
-  file as "-f --file FILE",
-  padding as "--padding BYTE",
-  bus as "--bus NAME",
-  terms as "--terms FILE"
-}
 
 // The exit code of a run that couldn't do its job. `report.Verdict` has the others.
 const trouble = 2
@@ -86,10 +22,9 @@ const trouble = 2
 // Why the run couldn't do its job.
 type Trouble { message: LogLine }
 
-fn read_terms(file: TermsFile) -> Terms {
+fn read_terms(path: Path?) -> Terms {
   var listed = Terms(), line_number = 0
-  source = file.first() else return listed
-  io.reader(source.path()).each_line(line => {
+  io.reader(path else return listed).each_line(line => {
     line_number += 1
     terms.add_line(edit listed, line)
   }) catch e {
@@ -302,27 +237,14 @@ fn Request.rehearse(self) {
 fn generate_log(hex: [Text], options: GenerateOptions, write: fn([u8]) fails io.Error) {
   // Under terms, no frame is printed until all of them have been judged.
   claim before candump.format(_, _, _, _) {
-    options.terms.is_empty() or Request.rehearse returned _
+    options.terms.path() is none or Request.rehearse returned _
   }
 
   padding = parse_padding(options.padding)
-  listed = read_terms(options.terms)
+  listed = read_terms(options.terms.path())
   request = Request { payload: read_payload(hex, options.file), terms: listed, padding, options }
-  if not options.terms.is_empty() { request.rehearse() }
+  if options.terms.path() is not none { request.rehearse() }
   request.each_frame((time, id, data) => write(candump.format(time, options.bus, id, data)))
-}
-
-// std/cli's help says of every List that it can be repeated, which isn't true of a TermsFile.
-fn report_usage(e: cli.Error) -> u8 {
-  if e.reason is not :help { return cli.report(e) }
-  for line in e.help {
-    text = "{line}"
-    Console.print(
-      if text.contains("--terms") { text.trim_suffix(" (can be repeated)") } else { text }
-    )
-  }
-
-  0
 }
 
 fn main() -> u8 {
@@ -350,7 +272,7 @@ fn main() -> u8 {
   var exit_code: u8 = 0
   io.with_stdout(write => match command {
     :check(log, options) => {
-      tally = check_log(log?.path(), read_terms(options.terms), options, write)
+      tally = check_log(log?.path(), read_terms(options.terms.path()), options, write)
       exit_code = tally.verdict().exit_code
     }
     :generate(hex, options) => generate_log(hex, options, write)
