@@ -32,6 +32,11 @@ pub type Audit {
 
 pub spec fn Audit.has_breach(self) -> Bool { @sender_faults + @receiver_faults > 0 }
 
+// For a caller's claims: whether any of its calls to `judge` has returned a breach.
+pub spec fn frames_showed_breach() -> Bool {
+  any Audit.judge(_, _, _) returned breaches { not breaches.is_empty() }
+}
+
 spec fn ruling_on(term: Term, conduct: Conduct, data: Data, tolerance: Micros) -> Ruling {
   opaque
   conduct.judge(term.rule, data, tolerance)

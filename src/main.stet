@@ -1,45 +1,19 @@
 // The command line, and all of the program's input and output.
 
 import cli
-import codec
 import io
 import system
-import ./address { CanId, Pair, Pairing }
-import ./audit { Audit }
+import ./address { Pair, Pairing }
+import ./audit { Audit, frames_showed_breach }
 import ./bench { Bench, Observation, Unusable }
-import ./candump { Entry }
+import ./candump
 import ./channel { Limits }
 import ./command_line { CheckOptions, Command, GenerateOptions, report_usage }
-import ./frame { Data, Micros, max_length, standard_timeout }
-import ./generator { Generator, Payload }
+import ./generate_command { generate_log }
 import ./report { Tally, has_fault, has_loss }
 import ./syntax
 import ./terms { Terms }
-
-// The exit code of a run that couldn't do its job. `report.Verdict` has the others.
-const trouble = 2
-
-// Why the run couldn't do its job.
-type Trouble { message: LogLine }
-
-fn read_terms(path: Path?) -> Terms {
-  var listed = Terms(), line_number = 0
-  io.reader(path else return listed).each_line(line => {
-    line_number += 1
-    terms.add_line(edit listed, line)
-  }) catch e {
-    message = match e {
-      syntax.Problem(problem) => problem.message
-      terms.Problem(problem) => problem.message
-      io.Error(reason) => fail reason
-    }
-
-    fail Trouble { message: "line {line_number} of the terms file: {message}" }
-  }
-
-  if listed.is_empty() { fail Trouble { message: "the terms file has no terms" } }
-  listed
-}
+import ./trouble { Trouble }
 
 spec fn frames_showed_fault() -> Bool {
   any Bench.observe(_, _, _) returned some(seen) { has_fault(seen.findings) }
@@ -47,10 +21,6 @@ spec fn frames_showed_fault() -> Bool {
 
 spec fn frames_showed_loss() -> Bool {
   any Bench.observe(_, _, _) returned some(seen) { has_loss(seen.findings) }
-}
-
-spec fn frames_showed_breach() -> Bool {
-  any Audit.judge(_, _, _) returned breaches { not breaches.is_empty() }
 }
 
 spec fn frames_came_from(pair: Pair) -> Bool {
@@ -175,84 +145,12 @@ fn check_log(
   tally
 }
 
-fn read_payload(hex: [Text], file: cli.FileOrDash?) -> Payload {
-  if hex.is_empty() == (file is none) {
-    fail Trouble { message: "give the payload either in hex or with --file" }
-  }
-
-  var bytes = if file is some(source) {
-    io.reader_or_stdin(source.path()).read_all(max_length)
-  } else {
-    []
-  }
-
-  for word in hex.join(" ").words() {
-    bytes += codec.from_hex(word) else fail Trouble { message: "{word} isn't whole bytes in hex" }
-  }
-
-  Payload.of(bytes) else fail Trouble { message: "a payload has 1 to {max_length} bytes" }
-}
-
-fn parse_padding(text: Str) -> u8? {
-  if text == "none" { return none }
-  syntax.parse_byte(text) else fail Trouble { message: "--padding must be two hex digits, or none" }
-}
-
-// All that decides which frames are generated.
-data Request { payload: Payload, terms: Terms, padding: u8?, options: GenerateOptions }
-
-fn Request.each_frame<E>(self, visit: fn(Micros, CanId, Data) fails E) {
-  pair = @options.pair
-  sender_padding = terms.padding_of(@terms, pair.sender) else @padding
-  receiver_padding = terms.padding_of(@terms, pair.receiver) else @padding
-  (start, frame_time) = (@options.start.micros(), @options.frame_time.micros())
-  for timed in Generator(@payload, @options.profile, start, frame_time, @options.tick.micros()) {
-    if timed.frame is :reply(_) {
-      visit(timed.time, pair.receiver, timed.frame.encode(receiver_padding))
-    } else {
-      visit(timed.time, pair.sender, timed.frame.encode(sender_padding))
-    }
-  }
-}
-
-// Judges the frames as `check` would, and fails if one breaks a term.
-fn Request.rehearse(self) {
-  claim succeeds == not frames_showed_breach()
-
-  pairing = Pairing([@options.pair]) catch _ { panic("one pair can't overlap") }
-  var bench = Bench(pairing, Limits { timeout: standard_timeout, tolerance: 0 })
-  var audit = Audit(@terms, tolerance: 0), line_number = 0
-  @each_frame((time, id, data) => {
-    line_number += 1
-    entry = Entry { time, bus: @options.bus, id, content: :classic(data) }
-    seen = bench.observe(line_number, entry) catch _ { panic("generated frames can be checked") }
-    observation = seen else panic("generated frames belong to their pair")
-    if audit.judge(entry, observation.conduct).first() is some(breach) {
-      message = "{id} would break its term {report.describe_breach(breach)}"
-      fail Trouble { message: system.unquoted_line(message) }
-    }
-  })
-}
-
-fn generate_log(hex: [Text], options: GenerateOptions, write: fn([u8]) fails io.Error) {
-  // Under terms, no frame is printed until all of them have been judged.
-  claim before candump.format(_, _, _, _) {
-    options.terms.path() is none or Request.rehearse returned _
-  }
-
-  padding = parse_padding(options.padding)
-  listed = read_terms(options.terms.path())
-  request = Request { payload: read_payload(hex, options.file), terms: listed, padding, options }
-  if options.terms.path() is not none { request.rehearse() }
-  request.each_frame((time, id, data) => write(candump.format(time, options.bus, id, data)))
-}
-
 fn main() -> u8 {
   // A bench script goes by the exit code. It's the verdict on the log, or 2 if anything failed.
   claim cli.read called
   claim (result == 2 and cli.read never failed) == (io.with_stdout failed _)
   claim if result != 2 {
-    check_log never failed and generate_log never failed and read_terms never failed
+    check_log never failed and generate_log never failed and terms.read_file never failed
   }
 
   claim if result != 2 {
@@ -272,14 +170,14 @@ fn main() -> u8 {
   var exit_code: u8 = 0
   io.with_stdout(write => match command {
     :check(log, options) => {
-      tally = check_log(log?.path(), read_terms(options.terms.path()), options, write)
+      tally = check_log(log?.path(), terms.read_file(options.terms.path()), options, write)
       exit_code = tally.verdict().exit_code
     }
     :generate(hex, options) => generate_log(hex, options, write)
   }) catch e {
     return match e {
-      Trouble(reason) => io.report(trouble, "brakebench: {reason.message}")
-      io.Error(reason) => io.report(trouble, "brakebench: {reason}")
+      Trouble(reason) => io.report(trouble.exit_code, "brakebench: {reason.message}")
+      io.Error(reason) => io.report(trouble.exit_code, "brakebench: {reason}")
     }
   }
 

@@ -1,10 +1,12 @@
 // What a car maker asks of each unit beyond ISO-TP, written as in 768 delay=25ms block=4..16.
 
+import io
 import time
 import ./address { CanId }
 import ./frame { Micros }
 import ./short_time { has_only_short_units }
 import ./syntax
+import ./trouble { Trouble }
 
 // It includes both ends.
 pub data Range { low: Int, high: Int } where low <= high
@@ -37,6 +39,26 @@ pub table Problem | message: LogLine {
   bad_number      | "waits and block take whole numbers, as in waits=2 or block=4..16"
   bad_byte        | "padding takes two hex digits, as in padding=AA"
   backward_range  | "a range must begin with its lower end"
+}
+
+// There are no terms if there is no file, but a file has to have some.
+pub fn read_file(path: Path?) -> Terms {
+  var listed = Terms(), line_number = 0
+  io.reader(path else return listed).each_line(line => {
+    line_number += 1
+    add_line(edit listed, line)
+  }) catch e {
+    message = match e {
+      syntax.Problem(problem) => problem.message
+      Problem(problem) => problem.message
+      io.Error(reason) => fail reason
+    }
+
+    fail Trouble { message: "line {line_number} of the terms file: {message}" }
+  }
+
+  if listed.is_empty() { fail Trouble { message: "the terms file has no terms" } }
+  listed
 }
 
 pub fn add_line(edit terms: Terms, line: [u8]) {
