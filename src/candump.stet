@@ -28,9 +28,10 @@ fn is_bus_name(name: [u8]) -> Bool { name.size > 0 and name.all(byte => byte is 
 // Returns none for a line that can't be part of any message: a blank line, a comment, a remote
 // frame or an error frame.
 pub fn parse(line: [u8]) -> Entry? {
-  if syntax.is_comment(line) { return none }
   var words = line.words()
   first = try words.next()
+  if syntax.is_comment(line, first) { return none }
+
   second = words.next() else fail Problem.layout
   third = words.next() else fail Problem.layout
 

@@ -10,8 +10,8 @@ pub table Problem | message: LogLine {
 
 // Fails if the comment goes on after a carriage return, since what follows may have been meant as
 // lines of their own.
-pub fn is_comment(line: [u8]) -> Bool {
-  if not line.trim_start().starts_with("#") { return false }
+pub inline fn is_comment(line: [u8], first_word: [u8]) -> Bool {
+  if not first_word.starts_with("#") { return false }
   if line.trim().has('\r') { fail Problem.lone_return }
   true
 }

@@ -63,7 +63,7 @@ pub fn read_file(path: Path?) -> Terms {
 
 pub fn add_line(edit terms: Terms, line: [u8]) {
   words = line.words().list()
-  if words.is_empty() or syntax.is_comment(line) { return }
+  if words.is_empty() or syntax.is_comment(line, words[0]) { return }
 
   id = syntax.parse_id(words[0])
   if words.size == 1 { fail Problem.layout }
