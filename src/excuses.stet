@@ -37,12 +37,12 @@ pub fn Excuses.end_message(edit self, ending: Ending) {
 // That makes a run of stray pieces one fault.
 pub fn Excuses.suspect_message(edit self) { (@covers_piece, @covers_reply) = (true, true) }
 
-// A quiet ends each excuse. The message's grant may not have been seen, so a sender has the longest
-// gap on top of the timeout. If it's the sender that breaks the quiet in time, both excuses last.
+// A quiet of more than the timeout ends the excuse for a reply that follows it. The message's grant
+// may not have been seen, so a sender has the longest gap on top, and then both excuses are over.
 pub fn Excuses.fall_quiet(edit self, quiet: Micros, until_reply: Bool, timeout: Micros) {
-  gap = if until_reply { 0 } else { longest_gap }
-  if quiet - longest_gap > timeout { @covers_piece = false }
-  if quiet - gap > timeout { @covers_reply = false }
+  if quiet <= timeout { return }
+  if until_reply { @covers_reply = false }
+  if quiet - longest_gap > timeout { (@covers_piece, @covers_reply) = (false, false) }
 }
 
 // A reply can renew either excuse, and ends neither. A wait only puts off the reply that's owed.
