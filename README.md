@@ -218,7 +218,7 @@ These things are proved of `check`, for any frames:
 - Terms and `--gap-within-blocks` change no payload. Terms hide no other finding, and all that
   `--gap-within-blocks` can hide is a short gap before a block's first piece.
 - Each term judges a frame as described above, and if any is broken, at least one fault is counted.
-- A log that can't be read, or has no checked frame, exits with 2. Any other exit code than 2 is the
+- A log that can't be read, or has no checked frame, exits with 2. Any exit code other than 2 is the
   one that the findings call for.
 
 The frames that `generate` works out are proved to carry exactly the payload, and to keep the latest
